@@ -1,0 +1,15 @@
+# Notes
+
+## Open questions about the spec
+- **Is the budget a limit or an average?** It's taken as a limit, and it's used in full: the result has exactly that many edges, or all of them if the graph has fewer.
+- **What if the budget is too small to keep the promises?** The components need a spanning forest, and any other edge needs some chance of being kept, or its expected weight would be 0. So a budget below that forest's size, plus one if there are other edges, is refused, with the smallest budget that would do.
+- **Who chooses the trial cuts?** The package does, and the caller may add more.
+- **In what form do the random numbers come?** As a `random.Rng` that the caller seeds.
+
+## Rules that must always hold
+1. Nodes that were connected are still connected, whatever the random numbers.
+2. I get no edge that I didn't supply, and none twice.
+3. An edge whose loss would split my graph is always kept, at its original weight.
+4. Every edge's expected weight is its original weight: it's kept as often as its reported chance says, that chance is never 0, and its weight is then divided by that chance.
+5. I never get more edges than my budget.
+6. The errors that I'm shown are the real errors of the graph that I got.
