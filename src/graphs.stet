@@ -1,0 +1,54 @@
+// The caller's graph, which is checked once so that the other modules can rely on it.
+
+// The most nodes, and the most edges. A union-find numbers its items in 32 bits, and peeling uses
+// two items for each edge.
+pub const max_size = 1 << 30
+
+// A weight can be scaled up by 2^32, and a cut can add up 2^30 of those. Above this limit, that
+// could overflow an F64.
+pub const max_weight = 1e289
+
+// An undirected edge between the nodes numbered a and b.
+pub data Edge { a: Int, b: Int, weight: F64 }
+
+// Nodes are numbered from 0. An edge may repeat another, or join a node to itself.
+pub type Graph { pub readonly node_count: Size, pub readonly edges: List<Edge> }
+  claim @node_count <= max_size and @edges.size <= max_size
+  claim every edge in @edges { edge.is_among(@node_count) and edge.has_valid_weight() }
+
+// The number in a case is the index of the first edge that's at fault.
+pub type InvalidGraph = too_large | no_such_node(Size) | bad_weight(Size)
+
+InvalidGraph is Shown {
+  fn text(self) -> Text {
+    match self {
+      :too_large => "a graph can have at most {max_size} nodes, and as many edges"
+      :no_such_node(index) => "edge {index} has an end that isn't one of the graph's nodes"
+      :bad_weight(index) => "the weight of edge {index} isn't a number from 0 to {max_weight}"
+    }
+  }
+}
+
+pub fn Graph.new(node_count: Size, take edges: List<Edge>) -> Graph fails InvalidGraph {
+  claim succeeds
+    == (node_count <= max_size
+      and (old edges).size <= max_size
+      and every edge in old edges { edge.is_among(node_count) and edge.has_valid_weight() })
+  claim if succeeds {
+    result.node_count == node_count and identical(result.edges, old edges)
+  }
+
+  if node_count > max_size or edges.size > max_size { fail :too_large }
+  for index, edge in edges {
+    if not edge.is_among(node_count) { fail :no_such_node(index) }
+    if not edge.has_valid_weight() { fail :bad_weight(index) }
+  }
+
+  Graph { node_count, edges }
+}
+
+internal fn Edge.is_among(self, node_count: Size) -> Bool {
+  0 <= @a < node_count and 0 <= @b < node_count
+}
+
+internal fn Edge.has_valid_weight(self) -> Bool { 0.0 <= @weight <= max_weight }
