@@ -1,0 +1,43 @@
+// Graphs for the tests, and slow, plain ways to answer questions about them.
+
+import ./graphs { Edge, Graph, max_weight }
+
+// With so few nodes and weights, generated graphs have loops, repeated edges, ties and bridges.
+pub const sample_nodes = 6
+const sample_weights: List<F64> = [1.0, 1.0, 1.0, 2.0, 0.3, 1000.0, 0.0, -0.0, 5e-324, max_weight]
+
+pub type SampleNode = Int where 0 <= it < sample_nodes
+pub type SampleWeight = Int where 0 <= it < 10
+pub type Sample = List<(SampleNode, SampleNode, SampleWeight)> where it.size <= 30
+
+pub fn graph_of(sample: Sample) -> Graph {
+  edges = sample.map(((a, b, weight)) => Edge { a, b, weight: sample_weights[weight] })
+  Graph.new(sample_nodes, edges)
+}
+
+// An edge of weight 1 between each two of the nodes from `from` to `to - 1`.
+pub fn clique(from: Int, to: Int) -> List<Edge> {
+  var edges = List<Edge>()
+  for a in from..to {
+    for b in a + 1..to { edges.push(Edge { a, b, weight: 1.0 }) }
+  }
+
+  edges
+}
+
+// The smallest node that each node is connected to.
+pub fn components(node_count: Size, edges: [Edge]) -> List<Int> {
+  var labels = List.filled_by(node_count, node => node)
+  while edges.first_where(edge => labels[edge.a] != labels[edge.b]) is some(edge) {
+    smaller = min(labels[edge.a], labels[edge.b])
+    labels[edge.a] = smaller
+    labels[edge.b] = smaller
+  }
+
+  labels
+}
+
+pub fn connects(node_count: Size, edges: [Edge], edge: Edge) -> Bool {
+  labels = components(node_count, edges)
+  labels[edge.a] == labels[edge.b]
+}
