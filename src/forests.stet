@@ -31,3 +31,56 @@ pub fn first_forest(graph: Graph, order: [Size]) -> List<Bool> {
 
   is_in_forest
 }
+
+// Peels off successive spanning forests until no edge is left, and returns the number of each
+// edge's forest, counting from 1. A loop is in no forest, and gets 0.
+//
+// The forests all grow together, in one pass: each edge goes in the first one that doesn't connect
+// its ends yet.
+pub fn peel(graph: Graph, order: [Size]) -> List<Size> {
+  var numbers = List<Size>.filled(graph.edges.size, 0), forests = Forests.new(graph)
+  for index in order {
+    edge = graph.edges[index]
+    if edge.a != edge.b { numbers[index] = forests.add(edge.a, edge.b) + 1 }
+  }
+
+  numbers
+}
+
+// Two nodes that a forest connects are connected by all the earlier ones too. So a node is in no
+// more forests than it has edges, and one union-find with a slot for each end of an edge holds them
+// all, however many there are.
+type Forests {
+  trees: UnionFind,
+  first_slots: List<Size>,  // A node's slot in the forest at some depth is this plus that depth.
+  depths: List<Size>,       // How many forests each node is in so far.
+}
+
+fn Forests.new(graph: Graph) -> Forests {
+  Forests {
+    trees: UnionFind.new(),
+    first_slots: graph.degree_offsets(),
+    depths: List<Size>.filled(graph.node_count, 0),
+  }
+}
+
+// Adds an edge to the first forest that doesn't connect a and b, and returns that forest's depth.
+fn Forests.add(edit self, a: Size, b: Size) -> Size {
+  // The answer is from low to high. It's usually high or just below, so the search starts there,
+  // with steps that double until they reach the middle.
+  var low = 0, high = min(@depths[a], @depths[b]), step = 1
+  while low < high {
+    depth = max(high - step, (low + high) / 2)
+    if @connects(depth, a, b) { low = depth + 1 } else { high = depth }
+    step = min(2 * step, high)
+  }
+
+  _ = @trees.union(@first_slots[a] + low, @first_slots[b] + low)
+  @depths[a] = max(@depths[a], low + 1)
+  @depths[b] = max(@depths[b], low + 1)
+  low
+}
+
+fn Forests.connects(edit self, depth: Size, a: Size, b: Size) -> Bool {
+  @trees.find(@first_slots[a] + depth) == @trees.find(@first_slots[b] + depth)
+}

@@ -1,5 +1,5 @@
 import ./graphs { Edge }
-import ./samples { Sample, connects, graph_of }
+import ./samples { Sample, clique, connects, graph_of }
 
 test "every edge is listed once, heaviest first" (sample: Sample) {
   graph = graph_of(sample)
@@ -41,4 +41,29 @@ test "the first forest is the plain version's" (sample: Sample) {
   order = heaviest_first(graph)
   is_in_forest = first_forest(graph, order)
   expect order.filter(index => is_in_forest[index]) == (peel_plainly(graph, order).first() else [])
+}
+
+fn expect_plain_forests(graph: Graph) {
+  order = heaviest_first(graph)
+  var numbers = List<Size>.filled(graph.edges.size, 0)
+  for depth, forest in peel_plainly(graph, order) {
+    for index in forest { numbers[index] = depth + 1 }
+  }
+
+  expect peel(graph, order) == numbers
+}
+
+test "peeling in one pass gives the same forests as peeling one at a time" (sample: Sample) {
+  expect_plain_forests(graph_of(sample))
+}
+
+test "the search finds an early forest for a light edge between nodes that are in many" {
+  link_count = each(1, 2, 5, 9)
+  links = List.filled_by(link_count, node => Edge { a: node, b: 14 + node, weight: 0.5 })
+  expect_plain_forests(Graph.new(28, clique(0, 14) + clique(14, 28) + links))
+}
+
+test "many forests on many nodes don't need a slot for each node in each forest" {
+  graph = Graph.new(100_000, List.filled(100_000, Edge { a: 99_998, b: 99_999, weight: 1.0 }))
+  expect peel(graph, heaviest_first(graph)).max() == 100_000
 }

@@ -47,6 +47,19 @@ pub fn Graph.new(node_count: Size, take edges: List<Edge>) -> Graph fails Invali
   Graph { node_count, edges }
 }
 
+// Where each node's part would start in a list with an item for each end of an edge, and then that
+// list's size.
+internal fn Graph.degree_offsets(self) -> List<Size> {
+  var offsets = List<Size>.filled(@node_count + 1, 0)
+  for edge in @edges {
+    offsets[edge.a + 1] += 1
+    offsets[edge.b + 1] += 1
+  }
+
+  for node in 0..@node_count { offsets[node + 1] += offsets[node] }
+  offsets
+}
+
 internal fn Edge.is_among(self, node_count: Size) -> Bool {
   0 <= @a < node_count and 0 <= @b < node_count
 }
