@@ -1,5 +1,6 @@
 // Graphs for the tests, and slow, plain ways to answer questions about them.
 
+import math
 import ./graphs { Edge, Graph, max_weight }
 
 // With so few nodes and weights, generated graphs have loops, repeated edges, ties and bridges.
@@ -40,4 +41,18 @@ pub fn components(node_count: Size, edges: [Edge]) -> List<Int> {
 pub fn connects(node_count: Size, edges: [Edge], edge: Edge) -> Bool {
   labels = components(node_count, edges)
   labels[edge.a] == labels[edge.b]
+}
+
+// Each set of a sample's nodes.
+pub fn all_sides() -> List<List<Int>> {
+  nodes = List.filled_by(sample_nodes, node => node)
+  List.filled_by(1 << sample_nodes, bits => nodes.filter(node => ((bits >> node) & 1) == 1))
+}
+
+pub fn crossing(edges: [Edge], side: [Int]) -> List<Edge> {
+  edges.filter(edge => side.has(edge.a) != side.has(edge.b))
+}
+
+pub fn cut_weight(edges: [Edge], side: [Int]) -> F64 {
+  math.exact_sum(crossing(edges, side).map(edge => edge.weight))
 }

@@ -1,0 +1,81 @@
+// Judges how replaceable each edge is, by how strongly the graph connects its ends.
+//
+// An edge of weight w in forest k has a path between its ends in each of the first k forests, made
+// of edges that weigh at least w. So any cut between those ends weighs at least k * w, which is the
+// edge's strength. A cut that separates the ends of a path separates the ends of one of its edges,
+// so merging nodes along the strongest edges first gives such a bound for every pair of nodes.
+
+import ./forests { descending }
+import ./graphs { Graph }
+
+// A union-find that remembers its merges. The smaller cluster always goes under the larger one and
+// paths are never shortened, so a tree is at most log2(nodes) deep.
+pub type Clusters { nodes: List<Node> }
+
+// The merge is the one that put this node's cluster under another, and is none for a root.
+type Node { cluster_size: Size = 1, merge: Merge? = none }
+type Merge { parent: Size, time: Size, strength: F64 }
+
+// The share, from 0 to 1, is the most that the edge can be of any cut that it crosses. Edges in the
+// same group run between the same two clusters.
+pub data Rating { share: F64, group: Size }
+
+pub fn Clusters.new(graph: Graph, forest_numbers: [Size]) -> Clusters {
+  var links = List.filled_by(graph.edges.size, index => {
+    edge = graph.edges[index]
+    (F64(forest_numbers[index]) * edge.weight, u32(edge.a), u32(edge.b))
+  })
+
+  links.sort_by_int(((strength, _, _)) => descending(strength))
+  var clusters = Clusters { nodes: List.filled(graph.node_count, Node {}) }
+  for time, (strength, a, b) in links { clusters.merge(a, b, time, strength) }
+  clusters
+}
+
+fn Clusters.merge(edit self, a: Size, b: Size, time: Size, strength: F64) {
+  var child = @root(a), parent = @root(b)
+  if child == parent { return }
+  if @nodes[child].cluster_size > @nodes[parent].cluster_size { swap(edit child, edit parent) }
+  @nodes[child].merge = Merge { parent, time, strength }
+  @nodes[parent].cluster_size += @nodes[child].cluster_size
+}
+
+fn Clusters.root(self, node: Size) -> Size {
+  var at = node
+  while @nodes[at].merge is some(merge) { at = merge.parent }
+  at
+}
+
+// Returns the node whose merge first brought the two ends of an edge together, and its strength.
+fn Clusters.junction(self, a: Size, b: Size) -> (Size, F64) {
+  var earlier = a, later = b
+  loop {
+    if @merge_time(earlier) > @merge_time(later) { swap(edit earlier, edit later) }
+    merge = @nodes[earlier].merge else panic("an edge's ends are in the same tree")
+    if merge.parent == later { return (earlier, merge.strength) }
+    earlier = merge.parent
+  }
+}
+
+fn Clusters.merge_time(self, node: Size) -> Int { @nodes[node].merge?.time else Int.max_value() }
+
+// Rates each edge of the graph that these clusters were made from.
+pub fn Clusters.rate(self, graph: Graph) -> List<Rating> {
+  var node_weights = List.filled(graph.node_count, 0.0)
+  for edge in graph.edges {
+    node_weights[edge.a] += edge.weight
+    if edge.b != edge.a { node_weights[edge.b] += edge.weight }
+  }
+
+  graph.edges.map(edge => {
+    // A loop crosses no cut, but with a share of 0 it would almost never be seen again. So it's
+    // rated by its share of the weight at its node.
+    (group, whole) = if edge.a == edge.b {
+      (Size(edge.a), node_weights[edge.a])
+    } else {
+      @junction(edge.a, edge.b)
+    }
+
+    Rating { share: if edge.weight == 0.0 { 0.0 } else { edge.weight / whole }, group }
+  })
+}
