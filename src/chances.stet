@@ -1,0 +1,65 @@
+// Divides the budget into a chance for each edge.
+//
+// Chances are whole numbers of tickets, so that they add up to the budget exactly, and so that a
+// draw can honor them exactly.
+
+import ./graphs { max_size }
+
+// The tickets of an edge that's sure to be kept.
+pub const certain = 1 << 32
+
+// Smaller shares count as this one, so that edges of weight 0 split what the others can't use.
+const least_share = 1e-200
+
+// Every required edge needs a place, and the others need one more between them to have any chance.
+pub fn smallest_budget(is_required: [Bool]) -> Size {
+  min(is_required.count(flag => flag) + 1, is_required.size)
+}
+
+// Returns each edge's tickets. A required edge is certain. Any other gets one ticket, and then more
+// in proportion to its share, until it's certain too.
+pub fn allot(shares: [F64], is_required: [Bool], budget: Size) -> List<Int> {
+  require shares.size == is_required.size, shares.size <= max_size
+  require smallest_budget(is_required) <= budget <= shares.size
+
+  var tickets = is_required.map(flag => if flag { certain } else { 1 })
+  var left = budget * certain - tickets.sum()
+  rate = tickets_per_share(shares, is_required, left)
+  wanted = shares.map(share => (rate * max(share, least_share)).to_int_clamped(0, certain))
+  hand_out(edit tickets, edit left, index => wanted[index])
+
+  // Rounding down leaves less than a ticket for each edge, and almost always one round uses them
+  // up.
+  hand_out(edit tickets, edit left, _ => 1)
+  hand_out(edit tickets, edit left, _ => certain)
+  tickets
+}
+
+// Returns the rate at which the edges that aren't required would take `spare` more tickets.
+fn tickets_per_share(shares: [F64], is_required: [Bool], spare: Int) -> F64 {
+  var open = List<F64>()
+  for index, share in shares {
+    if not is_required[index] { open.push(max(share, least_share)) }
+  }
+
+  // Each pass supposes that the larger shares are certain, and the rest aren't. A wrong guess
+  // overstates what's taken and so understates the rate, which makes the highest rate the true one.
+  open.sort_by_int(share => Int(share.bits()))
+  var rate = 0.0, total_share = 0.0
+  for index, share in open {
+    total_share += share
+    larger_count = open.size - index - 1
+    rate = max(rate, F64(spare - larger_count * (certain - 1)) / total_share)
+  }
+
+  rate
+}
+
+// Gives each edge in turn the tickets that it wants, as far as it has room and any are left.
+fn hand_out(edit tickets: [Int], edit left: Int, wanted: fn(Size) -> Int) {
+  for index in 0..tickets.size {
+    extra = min(wanted(index), min(certain - tickets[index], left))
+    tickets[index] += extra
+    left -= extra
+  }
+}

@@ -1,0 +1,54 @@
+fn chances_for(shares: [F64], is_required: [Bool], budget: Size) -> List<F64> {
+  allot(shares, is_required, budget).map(tickets => (F64(tickets) / F64(certain)).round_to(6))
+}
+
+test "chances follow the shares, up to certainty" {
+  expect chances_for([], [], 0) == []
+  expect chances_for([0.1, 0.1, 0.2], [false, false, false], 1) == [0.25, 0.25, 0.5]
+  expect chances_for([0.1, 0.1, 0.3], [true, false, false], 2) == [1.0, 0.25, 0.75]
+  expect chances_for([0.01, 1.0, 0.03], [false, false, false], 2) == [0.25, 1.0, 0.75]
+  expect chances_for([0.0, 0.5, 0.0], [false, false, false], 2) == [0.5, 1.0, 0.5]
+  expect chances_for([0.0, 1e-9, 1.0], [false, false, false], 3) == [1.0, 1.0, 1.0]
+}
+
+test smallest_budget {
+  []                   => 0
+  [true, true]         => 2
+  [false]              => 1
+  [true, false, false] => 2
+}
+
+// Makes any edge certain that would get more than that, and starts again with the others.
+fn plain_chances(shares: [F64], is_required: [Bool], budget: Size) -> List<F64> {
+  open = List.filled_by(shares.size, index => index).filter(index => not is_required[index])
+  rate = F64(budget - (shares.size - open.size)) / open.sum(index => shares[index])
+  if open.first_where(index => rate * shares[index] > 1.0) is some(index) {
+    var is_certain = copy is_required
+    is_certain[index] = true
+    return plain_chances(shares, is_certain, budget)
+  }
+
+  List.filled_by(shares.size, index => if is_required[index] { 1.0 } else { rate * shares[index] })
+}
+
+type Halvings = Int where 0 <= it <= 12
+type Edges = List<(Halvings, Bool)> where it.size <= 20
+
+test "tickets use up any budget, and follow the plain version's chances" (edges: Edges) {
+  shares = edges.map(((halvings, _)) => 0.9 / F64(1 << halvings))
+  is_required = edges.map(((_, flag)) => flag)
+  for budget in smallest_budget(is_required)..=edges.size {
+    tickets = allot(shares, is_required, budget)
+    expect tickets.sum() == budget * certain
+    for index, chance in plain_chances(shares, is_required, budget) {
+      expect 1 <= tickets[index] <= certain
+      expect not is_required[index] or tickets[index] == certain
+      expect (F64(tickets[index]) - chance * F64(certain)).abs() <= F64(edges.size + 2)
+    }
+  }
+}
+
+test "what rounding leaves over is spread out" {
+  tickets = allot(List.filled(30_000, 0.1), List.filled(30_000, false), 7)
+  expect tickets.all(count => (count - 7 * certain / 30_000) is 0..=1)
+}
