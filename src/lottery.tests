@@ -1,0 +1,64 @@
+import random
+
+// With so few tickets, every sequence of rolls can be tried.
+const few = 4
+
+type Count = Int where 0 <= it <= few
+type Counts = List<Count> where it.size <= 5
+
+// Adds an edge that brings the total up to a whole number of winners.
+fn completed(counts: Counts) -> List<Int> {
+  tickets = counts.map(count => Int(count))
+  tickets + [(-tickets.sum()).floor_mod(few)]
+}
+
+data Outcome { tickets: List<Int>, one_in: Int }
+
+// Every way that a draw can end once it has begun with these rolls.
+fn outcomes(start: [Int], order: [Size], rolls: [Int]) -> List<Outcome> {
+  var tickets = copy start, limits = List<Int>()
+  draw(edit tickets, few, order, limit => {
+    limits.push(limit)
+    rolls.get(limits.size - 1) else 0
+  })
+
+  var one_in = 1
+  for limit in limits { one_in *= limit }
+  next_limit = limits.get(rolls.size) else return [Outcome { tickets, one_in }]
+  List.filled_by(next_limit, roll => roll).flat_map(roll => outcomes(start, order, rolls + [roll]))
+}
+
+test "over all rolls, each edge wins exactly as often as its tickets say" (
+  counts: Counts,
+  seed: u8,
+) {
+  start = completed(counts)
+  var order = List<Size>.filled_by(start.size, index => index), rng = random.new(seed)
+  rng.shuffle(edit order)
+
+  all = outcomes(start, order, [])
+  for outcome in all {
+    expect outcome.tickets.all(count => count == 0 or count == few)
+    expect outcome.tickets.sum() == start.sum()
+  }
+
+  // There are at most five rolls, and each has a limit that divides 12.
+  denominator = Int(12).pow(5)
+  for index, count in start {
+    wins = all.filter(outcome => outcome.tickets[index] == few)
+    expect wins.sum(outcome => denominator / outcome.one_in) * few == count * denominator
+  }
+}
+
+test "a run of edges gets within two winners of what it can expect" (seed: u64) {
+  var rng = random.new(seed)
+  half = List.filled_by(20, _ => rng.below(1001))
+  start = half + half.map(count => 1000 - count)
+  var tickets = copy start
+  draw(edit tickets, 1000, List<Size>.filled_by(40, index => index), limit => rng.below(limit))
+  for from in 0..40 {
+    for to in from..=40 {
+      expect (tickets[from..to].sum() - start[from..to].sum()).abs() < 2000
+    }
+  }
+}
