@@ -5,17 +5,33 @@
 // edge wins exactly as often as its tickets say. None changes the total, so the number of winners
 // is fixed, which it wouldn't be with a coin for each edge.
 
-// Leaves each edge with `whole` tickets if it's kept, or else with none. `below(n)` returns a
-// random number from 0 to n - 1.
+// Leaves each edge with `whole` tickets if it's kept, or else with none. The tickets have to add up
+// to a whole number of winners. `below(n)` returns a random number from 0 to n - 1.
 //
-// Any run of edges in `order` gets within two winners of what it can expect, so edges that stand in
-// for one another should be listed together.
-pub fn draw(edit tickets: [Int], whole: Int, order: [Size], below: fn(Int) -> Int) {
-  var waiting: Size? = none
-  for index in order {
+// Each group is settled on its own first, so it gets the number of winners that it can expect,
+// rounded up or down. That keeps luck from thinning a connection that's thin already.
+pub fn draw(edit tickets: [Int], whole: Int, groups: [Size], below: fn(Int) -> Int) {
+  require groups.size == tickets.size
+
+  group_count = (groups.max() else 0) + 1
+  settle(edit tickets, whole, group_count, index => groups[index], below)
+  settle(edit tickets, whole, 1, _ => 0, below)
+}
+
+// Holds duels within each group until at most one of its edges is undecided.
+fn settle(
+  edit tickets: [Int],
+  whole: Int,
+  group_count: Size,
+  group_of: fn(Size) -> Size,
+  below: fn(Int) -> Int,
+) {
+  var waiting = List<Size?>.filled(group_count, none)
+  for index in 0..tickets.size {
     if not 0 < tickets[index] < whole { continue }
-    rival = waiting else {
-      waiting = index
+    group = group_of(index)
+    rival = waiting[group] else {
+      waiting[group] = index
       continue
     }
 
@@ -23,7 +39,13 @@ pub fn draw(edit tickets: [Int], whole: Int, order: [Size], below: fn(Int) -> In
     (rival_after, after) = duel(tickets[rival], tickets[index], whole, roll)
     tickets[rival] = rival_after
     tickets[index] = after
-    waiting = if 0 < after < whole { index } else if 0 < rival_after < whole { rival } else { none }
+    waiting[group] = if 0 < after < whole {
+      index
+    } else if 0 < rival_after < whole {
+      rival
+    } else {
+      none
+    }
   }
 }
 

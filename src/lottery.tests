@@ -15,9 +15,9 @@ fn completed(counts: Counts) -> List<Int> {
 data Outcome { tickets: List<Int>, one_in: Int }
 
 // Every way that a draw can end once it has begun with these rolls.
-fn outcomes(start: [Int], order: [Size], rolls: [Int]) -> List<Outcome> {
+fn outcomes(start: [Int], groups: [Size], rolls: [Int]) -> List<Outcome> {
   var tickets = copy start, limits = List<Int>()
-  draw(edit tickets, few, order, limit => {
+  draw(edit tickets, few, groups, limit => {
     limits.push(limit)
     rolls.get(limits.size - 1) else 0
   })
@@ -25,7 +25,7 @@ fn outcomes(start: [Int], order: [Size], rolls: [Int]) -> List<Outcome> {
   var one_in = 1
   for limit in limits { one_in *= limit }
   next_limit = limits.get(rolls.size) else return [Outcome { tickets, one_in }]
-  List.filled_by(next_limit, roll => roll).flat_map(roll => outcomes(start, order, rolls + [roll]))
+  List.filled_by(next_limit, roll => roll).flat_map(roll => outcomes(start, groups, rolls + [roll]))
 }
 
 test "over all rolls, each edge wins exactly as often as its tickets say" (
@@ -33,10 +33,10 @@ test "over all rolls, each edge wins exactly as often as its tickets say" (
   seed: u8,
 ) {
   start = completed(counts)
-  var order = List<Size>.filled_by(start.size, index => index), rng = random.new(seed)
-  rng.shuffle(edit order)
+  var rng = random.new(seed)
+  groups = List<Size>.filled_by(start.size, _ => rng.below(3))
 
-  all = outcomes(start, order, [])
+  all = outcomes(start, groups, [])
   for outcome in all {
     expect outcome.tickets.all(count => count == 0 or count == few)
     expect outcome.tickets.sum() == start.sum()
@@ -50,15 +50,15 @@ test "over all rolls, each edge wins exactly as often as its tickets say" (
   }
 }
 
-test "a run of edges gets within two winners of what it can expect" (seed: u64) {
+test "a group gets the winners that it can expect, rounded up or down" (seed: u64) {
   var rng = random.new(seed)
   half = List.filled_by(20, _ => rng.below(1001))
   start = half + half.map(count => 1000 - count)
+  groups = List<Size>.filled_by(40, _ => rng.below(5))
   var tickets = copy start
-  draw(edit tickets, 1000, List<Size>.filled_by(40, index => index), limit => rng.below(limit))
-  for from in 0..40 {
-    for to in from..=40 {
-      expect (tickets[from..to].sum() - start[from..to].sum()).abs() < 2000
-    }
-  }
+  draw(edit tickets, 1000, groups, limit => rng.below(limit))
+
+  var gains = [0; 5]
+  for index, group in groups { gains[group] += tickets[index] - start[index] }
+  expect gains.all(gain => gain.abs() < 1000)
 }
