@@ -1,5 +1,5 @@
 import random
-import ./src/samples { Sample, clique, components, connects, cut_weight, graph_of }
+import ./src/samples { Sample, clique, components, connects, exact_cut, graph_of }
 
 fn thin_with(seed: u64, graph: Graph, budget: Int) -> Thinned {
   var rng = random.new(seed)
@@ -86,4 +86,48 @@ test "a thin connection between two cliques stays close to its weight" {
 
   // Keeping a quarter of the edges evenly would lose all six links in one draw out of six.
   expect (cut_weight(thinned.edges, List.filled_by(40, node => node)) - 6.0).abs() <= 1.5
+}
+
+fn is_close(actual: F64, expected: F64) -> Bool { (actual - expected).abs() <= 1e-14 * expected }
+
+test "each trial cut reports its real weights and error" (sample: Sample, seed: u64, extra: u8) {
+  graph = graph_of(sample)
+  thinned = thin_with(seed, graph, least_budget(graph) + Int(extra) % 8)
+  for cut in thinned.trial_cuts {
+    expect 0 < cut.side.size < graph.node_count and cut.side == Set.of(cut.side).keys().sorted()
+    expect is_close(cut.original, exact_cut(graph.edges, cut.side))
+    expect is_close(cut.thinned, exact_cut(thinned.edges, cut.side))
+    expect cut.error
+      == if cut.original > 0.0 { (cut.thinned - cut.original) / cut.original } else { 0.0 }
+    expect cut.error.abs() <= thinned.worst_error()
+  }
+
+  expect thinned.trial_cuts.any(cut => cut.error.abs() == thinned.worst_error())
+}
+
+test "the trial cuts are each node, the clusters and some random halves" {
+  links = List.filled_by(2, node => Edge { a: node, b: 20 + node, weight: 1e-30 })
+  thinned = thin_with(1, Graph.new(31, clique(0, 20) + clique(20, 31) + links), 100)
+  sides = thinned.trial_cuts.filter(cut => cut.kind == :node).map(cut => cut.side)
+  expect sides == List<List<Int>>.filled_by(31, node => [node])
+
+  // The links are far too light to show beside a clique's weight, but are still measured.
+  smaller_clique = List.filled_by(11, node => 20 + node)
+  expect thinned.trial_cuts.any(cut => {
+    cut.kind == :cluster and cut.side == smaller_clique and cut.original == 2e-30
+  })
+
+  halves = thinned.trial_cuts.filter(cut => cut.kind == :random_half).map(cut => cut.side)
+  expect Set.of(halves).size == 16 and halves.all(side => side.size == 15)
+}
+
+test "a graph with fewer than two nodes has no cuts" {
+  thinned = thin_with(0, Graph.new(each(0, 1), []), 0)
+  expect thinned.trial_cuts == [] and thinned.worst_error() == 0.0
+}
+
+test "a cut of the caller's own may name any nodes, in any order" (sample: Sample, side: List<i8>) {
+  edges = graph_of(sample).edges
+  nodes = side.map(node => Int(node) % 8)
+  expect is_close(cut_weight(edges, nodes), exact_cut(edges, nodes))
 }

@@ -59,6 +59,22 @@ fn Clusters.junction(self, a: Size, b: Size) -> (Size, F64) {
 
 fn Clusters.merge_time(self, node: Size) -> Int { @nodes[node].merge?.time else Int.max_value() }
 
+// Returns the nodes of the smaller cluster in each merge, unless it's a single node. A node is in
+// at most log2(nodes) of them.
+pub fn Clusters.smaller_sides(self) -> List<List<Int>> {
+  var sides = List.filled(@nodes.size, List<Int>())
+  for node in 0..@nodes.size {
+    var at = node
+    while @nodes[at].merge is some(merge) {
+      if @nodes[at].cluster_size > 1 { sides[at].push(node) }
+      at = merge.parent
+    }
+  }
+
+  sides.retain(side => not side.is_empty())
+  sides
+}
+
 // Rates each edge of the graph that these clusters were made from.
 pub fn Clusters.rate(self, graph: Graph) -> List<Rating> {
   var node_weights = List.filled(graph.node_count, 0.0)

@@ -1,6 +1,6 @@
 import ./forests { heaviest_first, peel }
 import ./graphs { Edge }
-import ./samples { Sample, all_sides, clique, cut_weight, graph_of }
+import ./samples { Sample, all_sides, clique, exact_cut, graph_of }
 
 fn clusters_of(graph: Graph) -> Clusters { Clusters(graph, peel(graph, heaviest_first(graph))) }
 fn ratings_of(graph: Graph) -> List<Rating> { clusters_of(graph).rate(graph) }
@@ -10,7 +10,7 @@ test "no edge is more of a cut than its share says" (sample: Sample) {
   ratings = ratings_of(graph)
   expect ratings.all(rating => 0.0 <= rating.share <= 1.0)
   for side in all_sides() {
-    whole = cut_weight(graph.edges, side)
+    whole = exact_cut(graph.edges, side)
     for index, edge in graph.edges {
       if side.has(edge.a) != side.has(edge.b) and edge.weight > 0.0 {
         expect edge.weight / whole <= ratings[index].share

@@ -2,7 +2,7 @@
 
 import graph { UnionFind }
 import random
-import ./graphs { Graph }
+import ./graphs { Graph, degree_offsets }
 
 // Returns the indexes of the edges, heaviest first.
 //
@@ -59,7 +59,7 @@ type Forests {
 fn Forests.new(graph: Graph) -> Forests {
   Forests {
     trees: UnionFind.new(),
-    first_slots: graph.degree_offsets(),
+    first_slots: degree_offsets(graph.node_count, graph.edges),
     depths: List<Size>.filled(graph.node_count, 0),
   }
 }

@@ -49,14 +49,14 @@ pub fn Graph.new(node_count: Size, take edges: List<Edge>) -> Graph fails Invali
 
 // Where each node's part would start in a list with an item for each end of an edge, and then that
 // list's size.
-internal fn Graph.degree_offsets(self) -> List<Size> {
-  var offsets = List<Size>.filled(@node_count + 1, 0)
-  for edge in @edges {
+pub fn degree_offsets(node_count: Size, edges: [Edge]) -> List<Size> {
+  var offsets = List<Size>.filled(node_count + 1, 0)
+  for edge in edges {
     offsets[edge.a + 1] += 1
     offsets[edge.b + 1] += 1
   }
 
-  for node in 0..@node_count { offsets[node + 1] += offsets[node] }
+  for node in 0..node_count { offsets[node + 1] += offsets[node] }
   offsets
 }
 

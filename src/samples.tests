@@ -49,10 +49,7 @@ pub fn all_sides() -> List<List<Int>> {
   List.filled_by(1 << sample_nodes, bits => nodes.filter(node => ((bits >> node) & 1) == 1))
 }
 
-pub fn crossing(edges: [Edge], side: [Int]) -> List<Edge> {
-  edges.filter(edge => side.has(edge.a) != side.has(edge.b))
-}
-
-pub fn cut_weight(edges: [Edge], side: [Int]) -> F64 {
-  math.exact_sum(crossing(edges, side).map(edge => edge.weight))
+pub fn exact_cut(edges: [Edge], side: [Int]) -> F64 {
+  crossing = edges.filter(edge => side.has(edge.a) != side.has(edge.b))
+  math.exact_sum(crossing.map(edge => edge.weight))
 }
