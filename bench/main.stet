@@ -1,0 +1,90 @@
+// Thins large graphs of several shapes to a tenth of their edges, checks the results, and prints
+// the time and the errors. Its argument is roughly how many edges each graph has.
+
+import graph { UnionFind }
+import random { Rng }
+import thinning { CutKind, Edge, Graph, Thinned, thin }
+
+type Shape = complete | similarity | hubs | sparse | parallel | wild_weights
+
+fn generate(shape: Shape, edge_count: Size, edit rng: Rng) -> Graph {
+  dense_nodes = (2 * edge_count).isqrt()
+  match shape {
+    :complete => all_pairs(dense_nodes, (_, _) => 1.0)
+    :wild_weights => all_pairs(dense_nodes, (_, _) => (200.0 * rng.float() - 100.0).exp())
+    :similarity => {
+      // The points lie in five blobs along a line, and near ones are alike.
+      points =
+        List.filled_by(dense_nodes, node => (F64(node % 5) * 8.0 + rng.normal(), rng.normal()))
+      all_pairs(dense_nodes, (a, b) => {
+        (-(points[a].0 - points[b].0).hypot(points[a].1 - points[b].1).powi(2)).exp()
+      })
+    }
+    :hubs => {
+      node_count = edge_count / 100
+      random_edges(
+        node_count,
+        edge_count,
+        () => rng.below(1 + rng.below(1 + rng.below(node_count))),
+      )
+    }
+    :sparse => random_edges(edge_count / 20, edge_count, () => rng.below(edge_count / 20))
+    :parallel => random_edges(3, edge_count, () => rng.below(3))
+  }
+}
+
+fn all_pairs(node_count: Size, weight: fn(Int, Int) -> F64) -> Graph {
+  var edges = List<Edge>()
+  for a in 0..node_count {
+    for b in a + 1..node_count { edges.push(Edge { a, b, weight: weight(a, b) }) }
+  }
+
+  Graph.new(node_count, edges)
+}
+
+fn random_edges(node_count: Size, edge_count: Size, pick: fn() -> Int) -> Graph {
+  Graph.new(node_count, List.filled_by(edge_count, _ => Edge { a: pick(), b: pick(), weight: 1.0 }))
+}
+
+fn components(node_count: Size, edges: [Edge]) -> List<Size> {
+  var sets = UnionFind.new()
+  for edge in edges { _ = sets.union(edge.a, edge.b) }
+  sets.labels(node_count)
+}
+
+fn typical_error(thinned: Thinned, kind: CutKind) -> Text {
+  errors =
+    thinned.trial_cuts.filter_map(cut => if cut.kind == kind { cut.error.abs() } else { none })
+  if errors.is_empty() { return "-" }
+  "{(100.0 * errors.sum() / F64(errors.size)).to_fixed(1)}%"
+}
+
+fn main() -> u8 {
+  edge_count = if Env.args() is [count] { count.to_int() else 0 } else { 0 }
+  if not 10_000 <= edge_count <= 1 << 30 {
+    Log.line("usage: bench EDGES, with at least 10000 edges")
+    return 2
+  }
+
+  var rng = random.new(1)
+  for shape in Shape.all {
+    original = generate(shape, edge_count, edit rng)
+    budget = original.edges.size / 10
+    start = Clock.monotonic()
+    thinned = thin(original, budget, edit rng)
+    elapsed = Clock.monotonic() - start
+
+    errors = CutKind.all.map(kind => "{kind.name} {typical_error(thinned, kind)}").join(", ")
+    worst = (100.0 * thinned.worst_error()).to_fixed(1)
+    Console.print("{shape.name}: {elapsed.ms()} ms; mean errors: {errors}; worst {worst}%")
+
+    node_count = original.node_count
+    if thinned.edges.size != budget
+        or components(node_count, thinned.edges) != components(node_count, original.edges) {
+      Log.line("the result has the wrong size or the wrong components")
+      return 1
+    }
+  }
+
+  0
+}
