@@ -22,7 +22,14 @@ pub fn allot(shares: [F64], is_required: [Bool], budget: Size) -> List<Int> {
   require shares.size == is_required.size, shares.size <= max_size
   require smallest_budget(is_required) <= budget <= shares.size
 
+  claim result.size == shares.size and result.sum() == budget * certain
+  claim every count in result { 1 <= count <= certain }
+  claim every index, count in result {
+    if is_required[index] { count == certain }
+  }
+
   var tickets = is_required.map(flag => if flag { certain } else { 1 })
+  proof starting_total(is_required)
   var left = budget * certain - tickets.sum()
   rate = tickets_per_share(shares, is_required, left)
   wanted = shares.map(share => (rate * max(share, least_share)).to_int_clamped(0, certain))
@@ -32,6 +39,7 @@ pub fn allot(shares: [F64], is_required: [Bool], budget: Size) -> List<Int> {
   // up.
   hand_out(edit tickets, edit left, _ => 1)
   hand_out(edit tickets, edit left, _ => certain)
+  proof none_is_spare(tickets, left, budget)
   tickets
 }
 
@@ -57,9 +65,36 @@ fn tickets_per_share(shares: [F64], is_required: [Bool], spare: Int) -> F64 {
 
 // Gives each edge in turn the tickets that it wants, as far as it has room and any are left.
 fn hand_out(edit tickets: [Int], edit left: Int, wanted: fn(Size) -> Int) {
+  proved require left >= 0, every count in tickets { count <= certain }
+  proved require every index in 0..tickets.size { wanted(index) >= 0 }
+
+  claim left >= 0 and tickets.sum() + left == (old tickets).sum() + old left
+  claim every index, count in tickets { (old tickets)[index] <= count <= certain }
+  claim left == 0
+    or every index, count in tickets { count == min((old tickets)[index] + wanted(index), certain) }
+
   for index in 0..tickets.size {
+    invariant left >= 0 and tickets.sum() + left == (old tickets).sum() + old left
+    invariant every at, count in tickets { (old tickets)[at] <= count <= certain }
+    invariant every at in index..tickets.size { tickets[at] == (old tickets)[at] }
+    invariant left == 0
+      or every at in 0..index { tickets[at] == min((old tickets)[at] + wanted(at), certain) }
+
     extra = min(wanted(index), min(certain - tickets[index], left))
     tickets[index] += extra
     left -= extra
   }
+}
+
+proof fn starting_total(is_required: [Bool]) {
+  claim is_required.map(flag => if flag { certain } else { 1 }).sum()
+    == is_required.size + (certain - 1) * is_required.count(flag => flag)
+}
+
+// Tickets can only be left if every edge is certain, and the budget doesn't have more than that.
+proof fn none_is_spare(tickets: [Int], left: Int, budget: Int) {
+  require left >= 0, tickets.sum() + left == budget * certain, budget <= tickets.size
+  require left == 0 or every count in tickets { count == certain }
+
+  claim left == 0
 }
