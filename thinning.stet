@@ -7,10 +7,10 @@
 pub module
 
 import random { Rng }
-import ./src/chances { allot, certain, smallest_budget }
+import ./src/chances { allot, certain, chance_of, smallest_budget }
 import ./src/clusters { Clusters }
 import ./src/cuts
-import ./src/forests { first_forest, heaviest_first, peel }
+import ./src/forests { first_forest, forest_crosses, heaviest_first, peel }
 import ./src/graphs
 import ./src/lottery
 
@@ -42,6 +42,13 @@ BudgetTooSmall is Shown {
 // Keeps `budget` of the graph's edges, or all of them if there are fewer. A budget of one edge for
 // each node is always enough.
 pub fn thin(graph: Graph, budget: Int, edit rng: Rng) -> Thinned fails BudgetTooSmall {
+  claim if budget >= min(graph.node_count, graph.edges.size) { succeeds }
+  claim if succeeds { result.edges.size == min(budget, graph.edges.size) }
+  claim if succeeds { gives_every_edge_a_chance(graph, result) }
+  claim if succeeds { has_only_scaled_originals(graph, result) }
+  claim if succeeds { has_same_components(graph, result) }
+  claim if succeeds { keeps_bridges(graph, result) }
+
   order = heaviest_first(graph)
   is_required = first_forest(graph, order)
   needed = smallest_budget(is_required)
@@ -49,21 +56,15 @@ pub fn thin(graph: Graph, budget: Int, edit rng: Rng) -> Thinned fails BudgetToo
 
   clusters = Clusters(graph, peel(graph, order))
   ratings = clusters.rate(graph)
-  var tickets =
-    allot(ratings.map(rating => rating.share), is_required, min(budget, graph.edges.size))
-  chances = tickets.map(count => F64(count) / F64(certain))
-  lottery.draw(
-    edit tickets,
-    certain,
-    ratings.map(rating => rating.group),
-    limit => rng.below(limit),
-  )
-
-  sources =
-    List<Size>.filled_by(tickets.size, index => index).filter(index => tickets[index] == certain)
+  shares = ratings.map(rating => rating.share)
+  tickets = allot(shares, is_required, min(budget, graph.edges.size))
+  chances = tickets.map(count => chance_of(count))
+  sources = winners(tickets, ratings.map(rating => rating.group), edit rng)
   edges = sources.map(index => scaled_up(graph.edges[index], chances[index]))
   trial_cuts = cuts.try_cuts(graph, edges, clusters.smaller_sides(), edit rng)
-  Thinned { edges, sources, chances, trial_cuts }
+  thinned = Thinned { edges, sources, chances, trial_cuts }
+  proof forest_is_enough(graph, is_required, thinned)
+  thinned
 }
 
 // Returns the total weight of the edges that have just one end in `side`. To try a cut of your own,
@@ -73,4 +74,98 @@ pub fn cut_weight(edges: [Edge], side: [Int]) -> F64 {
   edges.sum(edge => if nodes.has(edge.a) != nodes.has(edge.b) { edge.weight } else { 0.0 })
 }
 
+// Holds the lottery, and returns the indexes of the edges that won.
+fn winners(tickets: [Int], groups: [Size], edit rng: Rng) -> List<Size> {
+  proved require groups.size == tickets.size, tickets.sum() % certain == 0
+  proved require every count in tickets { 0 <= count <= certain }
+
+  claim result.size * certain == tickets.sum()
+  claim every index in result { index < tickets.size }
+  claim every at in 1..result.size { result[at - 1] < result[at] }
+  claim every index, count in tickets {
+    if count == certain { result.has(index) }
+  }
+
+  var drawn = copy tickets, indexes = List<Size>()
+  lottery.draw(edit drawn, certain, groups, limit => rng.below(limit))
+  for index, count in drawn {
+    invariant indexes.size * certain == drawn[..index].sum()
+    invariant every earlier in indexes { earlier < index }
+    invariant every at in 1..indexes.size { indexes[at - 1] < indexes[at] }
+    invariant every earlier in 0..index {
+      if drawn[earlier] == certain { indexes.has(earlier) }
+    }
+
+    if count == certain { indexes.push(index) }
+  }
+
+  indexes
+}
+
 fn scaled_up(edge: Edge, chance: F64) -> Edge { Edge { ..edge, weight: edge.weight / chance } }
+
+// The claims of `thin` are written in terms of these definitions.
+
+pub spec fn gives_every_edge_a_chance(graph: Graph, thinned: Thinned) -> Bool {
+  thinned.chances.size == graph.edges.size
+    and every chance in thinned.chances { 0.0 < chance <= 1.0 }
+}
+
+// Each edge is a different one of the original's, with its weight divided by its chance.
+pub spec fn has_only_scaled_originals(graph: Graph, thinned: Thinned) -> Bool {
+  thinned.sources.size == thinned.edges.size
+    and thinned.chances.size == graph.edges.size
+    and (every at in 1..thinned.sources.size { thinned.sources[at - 1] < thinned.sources[at] })
+    and every at, source in thinned.sources {
+      source < graph.edges.size
+        and thinned.edges[at].a == graph.edges[source].a
+        and thinned.edges[at].b == graph.edges[source].b
+        and identical(
+          thinned.edges[at].weight,
+          graph.edges[source].weight / thinned.chances[source],
+        )
+    }
+}
+
+// A set of nodes is cut off from the rest in one graph exactly when it's cut off in the other.
+pub spec fn has_same_components(graph: Graph, thinned: Thinned) -> Bool {
+  every side: List<Int> {
+    (any edge in graph.edges { edge.crosses(side) })
+      == any edge in thinned.edges { edge.crosses(side) }
+  }
+}
+
+// An edge that's alone in crossing some cut had no chance of being dropped, and is unchanged.
+pub spec fn keeps_bridges(graph: Graph, thinned: Thinned) -> Bool {
+  every side: List<Int> {
+    every index, edge in graph.edges {
+      if edge.crosses(side) and every other in 0..graph.edges.size {
+        other == index or not graph.edges[other].crosses(side)
+      } {
+        thinned.chances.get(index) == 1.0 and any kept in thinned.edges { kept == edge }
+      }
+    }
+  }
+}
+
+// The components and the bridges depend only on keeping the first forest.
+proof fn forest_is_enough(graph: Graph, is_in_forest: [Bool], thinned: Thinned) {
+  require is_in_forest.size == graph.edges.size, has_only_scaled_originals(graph, thinned)
+  require every side: List<Int> {
+    forest_crosses(graph, is_in_forest, side)
+      or every edge in graph.edges { not edge.crosses(side) }
+  }
+
+  require every index, flag in is_in_forest {
+    if flag { thinned.chances[index] == 1.0 and thinned.sources.has(index) }
+  }
+
+  claim has_same_components(graph, thinned)
+  claim keeps_bridges(graph, thinned)
+
+  prove every index, flag in is_in_forest {
+    if flag {
+      any kept in thinned.edges { kept == graph.edges[index] }
+    }
+  }
+}

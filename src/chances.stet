@@ -11,6 +11,13 @@ pub const certain = 1 << 32
 // Smaller shares count as this one, so that edges of weight 0 split what the others can't use.
 const least_share = 1e-200
 
+pub fn chance_of(tickets: Int) -> F64 {
+  claim if 1 <= tickets <= certain { 0.0 < result <= 1.0 }
+  claim if tickets == certain { result == 1.0 }
+
+  F64(tickets) / F64(certain)
+}
+
 // Every required edge needs a place, and the others need one more between them to have any chance.
 pub fn smallest_budget(is_required: [Bool]) -> Size {
   min(is_required.count(flag => flag) + 1, is_required.size)

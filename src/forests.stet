@@ -10,6 +10,8 @@ import ./graphs { Graph, degree_offsets }
 // forest would be a star that uses up all of one node's edges, so that node would seem hard to
 // reach.
 pub fn heaviest_first(graph: Graph) -> List<Size> {
+  claim lists_every_edge(result, graph)
+
   var order = List<Size>.filled_by(graph.edges.size, index => index), rng = random.new(0)
   rng.shuffle(edit order)
   order.sort_by_int(index => descending(graph.edges[index].weight))
@@ -23,10 +25,38 @@ pub fn descending(number: F64) -> Int { -Int(number.abs().bits()) }
 // Returns a flag for each edge, set if it's in the first spanning forest. An edge joins that forest
 // unless the ones before it in `order` already connect its ends.
 pub fn first_forest(graph: Graph, order: [Size]) -> List<Bool> {
+  proved require lists_every_edge(order, graph)
+
+  claim result.size == graph.edges.size
+  claim result.count(flag => flag) <= max(graph.node_count - 1, 0)
+  claim every side: List<Int> {
+    forest_crosses(graph, result, side) or every edge in graph.edges { not edge.crosses(side) }
+  }
+
   var is_in_forest = List.filled(graph.edges.size, false), trees = UnionFind.new()
-  for index in order {
+  spec var was_root = List.filled(graph.node_count, false)
+  for at, index in order {
+    invariant is_in_forest.size == graph.edges.size and was_root.size == graph.node_count
+    invariant every done in order[..at] {
+      trees.smallest_in_set(graph.edges[done].a) == trees.smallest_in_set(graph.edges[done].b)
+    }
+
+    invariant every side: List<Int> {
+      forest_crosses(graph, is_in_forest, side) or splits_no_tree(trees, side)
+    }
+
+    invariant every node in 0..graph.node_count {
+      0 <= trees.smallest_in_set(node) <= node and not was_root[trees.smallest_in_set(node)]
+    }
+
+    invariant is_in_forest.count(flag => flag) <= was_root.count(flag => flag)
+
     edge = graph.edges[index]
-    if trees.union(edge.a, edge.b) { is_in_forest[index] = true }
+    spec larger_root = max(trees.smallest_in_set(edge.a), trees.smallest_in_set(edge.b))
+    if trees.union(edge.a, edge.b) {
+      is_in_forest[index] = true
+      spec was_root[larger_root] = true
+    }
   }
 
   is_in_forest
@@ -83,4 +113,17 @@ fn Forests.add(edit self, a: Size, b: Size) -> Size {
 
 fn Forests.connects(edit self, depth: Size, a: Size, b: Size) -> Bool {
   @trees.find(@first_slots[a] + depth) == @trees.find(@first_slots[b] + depth)
+}
+
+pub spec fn lists_every_edge(order: [Size], graph: Graph) -> Bool {
+  (every index in order { index < graph.edges.size })
+    and every index in 0..graph.edges.size { order.has(index) }
+}
+
+pub spec fn forest_crosses(graph: Graph, is_in_forest: [Bool], side: [Int]) -> Bool {
+  any index, edge in graph.edges { is_in_forest.get(index) == true and edge.crosses(side) }
+}
+
+spec fn splits_no_tree(trees: UnionFind, side: [Int]) -> Bool {
+  every node: Int { side.has(node) == side.has(trees.smallest_in_set(node)) }
 }

@@ -79,11 +79,19 @@ fn settle(
 
 // How many more tickets the winner of a duel ends with than the loser.
 fn stake(first: Int, second: Int, whole: Int) -> Int {
+  require 0 < first < whole, 0 < second < whole, whole <= 1 << 32
+
+  claim never panics
+
   min(first + second, 2 * whole - first - second)
 }
 
 // Returns the tickets that each side ends with, for a roll from 0 to one less than the stake.
 fn duel(first: Int, second: Int, whole: Int, roll: Int) -> (Int, Int) {
+  require 0 < first < whole, 0 < second < whole, whole <= 1 << 32
+
+  claim never panics
+
   won = min(first + second, whole)
   lost = first + second - won
   if roll < first - lost { (won, lost) } else { (lost, won) }
