@@ -91,10 +91,6 @@ fn winners(tickets: [Int], groups: [Size], edit rng: Rng) -> List<Size> {
   for index, count in drawn {
     invariant indexes.size * certain == drawn[..index].sum()
     invariant every earlier in indexes { earlier < index }
-    invariant every at in 1..indexes.size { indexes[at - 1] < indexes[at] }
-    invariant every earlier in 0..index {
-      if drawn[earlier] == certain { indexes.has(earlier) }
-    }
 
     if count == certain { indexes.push(index) }
   }

@@ -36,7 +36,6 @@ pub fn allot(shares: [F64], is_required: [Bool], budget: Size) -> List<Int> {
   }
 
   var tickets = is_required.map(flag => if flag { certain } else { 1 })
-  proof starting_total(is_required)
   var left = budget * certain - tickets.sum()
   rate = tickets_per_share(shares, is_required, left)
   wanted = shares.map(share => (rate * max(share, least_share)).to_int_clamped(0, certain))
@@ -81,21 +80,10 @@ fn hand_out(edit tickets: [Int], edit left: Int, wanted: fn(Size) -> Int) {
     or every index, count in tickets { count == min((old tickets)[index] + wanted(index), certain) }
 
   for index in 0..tickets.size {
-    invariant left >= 0 and tickets.sum() + left == (old tickets).sum() + old left
-    invariant every at, count in tickets { (old tickets)[at] <= count <= certain }
-    invariant every at in index..tickets.size { tickets[at] == (old tickets)[at] }
-    invariant left == 0
-      or every at in 0..index { tickets[at] == min((old tickets)[at] + wanted(at), certain) }
-
     extra = min(wanted(index), min(certain - tickets[index], left))
     tickets[index] += extra
     left -= extra
   }
-}
-
-proof fn starting_total(is_required: [Bool]) {
-  claim is_required.map(flag => if flag { certain } else { 1 }).sum()
-    == is_required.size + (certain - 1) * is_required.count(flag => flag)
 }
 
 // Tickets can only be left if every edge is certain, and the budget doesn't have more than that.

@@ -34,9 +34,11 @@ pub fn first_forest(graph: Graph, order: [Size]) -> List<Bool> {
   }
 
   var is_in_forest = List.filled(graph.edges.size, false), trees = UnionFind.new()
+
+  // Each edge of the forest stops one node from being a root, and that's never node 0. So the
+  // forest has fewer edges than the graph has nodes.
   spec var was_root = List.filled(graph.node_count, false)
   for at, index in order {
-    invariant is_in_forest.size == graph.edges.size and was_root.size == graph.node_count
     invariant every done in order[..at] {
       trees.smallest_in_set(graph.edges[done].a) == trees.smallest_in_set(graph.edges[done].b)
     }
@@ -66,7 +68,8 @@ pub fn first_forest(graph: Graph, order: [Size]) -> List<Bool> {
 // edge's forest, counting from 1. A loop is in no forest, and gets 0.
 //
 // The forests all grow together, in one pass: each edge goes in the first one that doesn't connect
-// its ends yet.
+// its ends yet. Forest 1 is the one that `first_forest` finds, which is kept apart so that the
+// components don't depend on this search.
 pub fn peel(graph: Graph, order: [Size]) -> List<Size> {
   var numbers = List<Size>.filled(graph.edges.size, 0), forests = Forests.new(graph)
   for index in order {

@@ -42,10 +42,7 @@ fn settle(
 
   var waiting = List<Size?>.filled(group_count, none)
   for index in 0..tickets.size {
-    invariant tickets.sum() == (old tickets).sum()
-      and every count in tickets { 0 <= count <= whole }
     invariant keeps_decided(old tickets, tickets, whole)
-    invariant waiting.size == group_count
     invariant every slot in waiting {
       if slot is some(at) { at < index and 0 < (old tickets)[at] < whole }
     }
@@ -145,7 +142,6 @@ proof fn none_is_left_over(tickets: [Int], whole: Int) {
 
   if tickets.find_where(count => 0 < count < whole) is some(at) {
     winners_hold_all(tickets.without(at), whole)
-    prove tickets.sum() == whole * tickets.without(at).count(count => count == whole) + tickets[at]
   }
 }
 
