@@ -13,3 +13,12 @@
 4. Every edge's expected weight is its original weight: it's kept as often as its reported chance says, that chance is never 0, and its weight is then divided by that chance.
 5. I never get more edges than my budget.
 6. The errors that I'm shown are the real errors of the graph that I got.
+
+## Other rules that a user would notice
+- The chances depend on the graph, the order of its edges and the budget, but not on the random numbers. Among edges of equal weight, a fixed shuffle decides which are in the first forest.
+- A chance is a multiple of 2^-32, so a weight that would be 3 may come out as 3.000000001.
+- An edge of weight 0 still connects its ends. Unless it's in the first forest, it has almost no chance until the edges that weigh something are all certain.
+- A loop crosses no cut, but it counts toward the budget. Its chance goes by its share of the weight at its node.
+- Where two clusters meet, the trial cut goes around the one with fewer nodes.
+- A trial cut that weighs nothing has an error of 0, and a graph with fewer than two nodes has no trial cuts.
+- A refused call takes no random numbers.

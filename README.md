@@ -1,2 +1,68 @@
 # thinning
-Keeps a random, reweighted fraction of a graph's edges, so that cut sizes stay close to the original.
+A Stet package that keeps a random, reweighted fraction of a graph's edges, so that cut sizes stay close to the original. Edges with many alternatives are kept with a low chance and scaled up, and edges with few are protected.
+
+## Using it
+Add it to your project with `stet add PATH_TO_THIS_FOLDER graphs/thinning`, and then:
+
+```stet
+import random
+import graphs/thinning { Edge, Graph, cut_weight, thin }
+
+fn main() {
+  // Nodes 0 to 49 are all joined to each other, and node 50 hangs on by one edge.
+  var edges: List<Edge> = [Edge { a: 0, b: 50, weight: 0.5 }]
+  for a in 0..50 {
+    for b in a + 1..50 { edges.push(Edge { a, b, weight: 1.0 }) }
+  }
+
+  graph = Graph.new(51, edges)
+  var rng = random.new(7)
+  thinned = thin(graph, 400, edit rng)
+
+  Console.print("{thinned.edges.size} of {graph.edges.size} edges")  // 400 of 1226 edges
+  Console.print("{thinned.chances[0]}")  // 1, since that edge has no alternative
+  Console.print("{cut_weight(thinned.edges, [50])}")  // 0.5, as in the original
+  Console.print("worst error: {thinned.worst_error().to_fixed(2)}")  // worst error: 0.41
+}
+```
+
+| Call | What it does |
+|-|-|
+| `Graph.new(node_count, edges)` | Checks an undirected graph whose nodes are numbered from 0. Loops, repeated edges and weights of 0 are fine. It fails with `InvalidGraph` for an unknown node, a weight that isn't from 0 to 1e289 (more could overflow when it's scaled up), or more than 2^30 nodes or edges. |
+| `thin(graph, budget, edit rng)` | Keeps exactly `budget` edges, or all of them if there are fewer. It fails with `BudgetTooSmall { needed }` if the budget can't hold a spanning forest and give the other edges a chance. One edge for each node is always accepted. |
+| `cut_weight(edges, side)` | Weighs a cut of your own, in either graph. |
+
+| In the result | What it is |
+|-|-|
+| `edges` | The smaller graph, on the same nodes, with its new weights. |
+| `sources` | The index that each of those edges has in the original. |
+| `chances` | The chance that each of the original's edges had of being kept. |
+| `trial_cuts` | The cuts around each node, around the clusters that were found, and around 16 random halves. Each has its `kind`, the nodes on its `side`, its `original` and `thinned` weights, and its `error`, where -0.1 means 10% too light. |
+| `worst_error()` | The size of the largest of those errors. |
+
+No size of error is promised, and a cut that wasn't tried may be further off. Errors shrink roughly with the square root of the budget, and single nodes usually have the largest. If they're too large, raise the budget. Don't draw again until they look good, since choosing among draws changes the expected weights.
+
+demo/main.stet thins the traffic of three towns, and compares that with dropping edges evenly. Run it with `stet run demo/main.stet`.
+
+## How it works
+1. It peels off spanning forests, heaviest edges first, until no edge is left (src/forests.stet). The first forest is always kept.
+2. An edge of weight w in forest k shows that any cut between its ends weighs at least k × w. Chaining those bounds gives the largest share that each edge can have of a cut (src/clusters.stet).
+3. The rest of the budget becomes chances in proportion to those shares, up to 1 (src/chances.stet).
+4. Pivotal sampling picks exactly that many edges with exactly those chances (src/lottery.stet), and each one's weight is divided by its chance.
+
+A million edges take about 0.3 s, and ten million take 4 to 8 s and 0.8 GB, as measured by bench/main.stet. Each node costs memory too, even if it has no edges.
+
+## What's proved
+For every graph, budget and seed, if `thin` returns a result:
+- It has exactly the original's connected components.
+- Each of its edges is a different one of the original's, with its weight divided by its reported chance. No edge's reported chance is 0.
+- An edge whose loss would split the graph has a chance of 1, and is there at its original weight.
+- It has exactly as many edges as the budget, or as the original if that's fewer.
+
+It's also proved that a budget of one edge for each node is never refused, and that `Graph.new` accepts just the graphs described above.
+
+## What's only tested
+- **That each edge's expected weight is its original weight,** up to the rounding of one division. The draw is a series of duels between two edges, and each duel is proved fair. That a whole draw keeps each edge as often as its chance says is tested over every possible roll on small cases, and by averaging thousands of results.
+- The forests, shares and chances, and the weights and errors of the trial cuts, which are compared with slow, plain versions.
+- That `needed` is the smallest budget that can work.
+- That `thin` ends without a panic. Its indexes and sums are checked as it runs.
