@@ -31,9 +31,10 @@ InvalidGraph is Shown {
 
 pub fn Graph.new(node_count: Size, take edges: List<Edge>) -> Graph fails InvalidGraph {
   claim succeeds
-    == (node_count <= max_size
-      and (old edges).size <= max_size
-      and every edge in old edges { edge.is_among(node_count) and edge.has_valid_weight() })
+    == (node_count <= 1 << 30 and (old edges).size <= 1 << 30 and every edge in old edges {
+      0 <= edge.a < node_count and 0 <= edge.b < node_count and 0.0 <= edge.weight <= 1e289
+    })
+
   claim if succeeds {
     result.node_count == node_count and identical(result.edges, old edges)
   }
