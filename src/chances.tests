@@ -1,3 +1,5 @@
+import ./plain { plain_chances }
+
 fn chances_for(shares: [F64], is_required: [Bool], budget: Size) -> List<F64> {
   allot(shares, is_required, budget).map(tickets => (F64(tickets) / F64(certain)).round_to(6))
 }
@@ -16,19 +18,6 @@ test smallest_budget {
   [true, true]         => 2
   [false]              => 1
   [true, false, false] => 2
-}
-
-// Makes any edge certain that would get more than that, and starts again with the others.
-fn plain_chances(shares: [F64], is_required: [Bool], budget: Size) -> List<F64> {
-  open = List.filled_by(shares.size, index => index).filter(index => not is_required[index])
-  rate = F64(budget - (shares.size - open.size)) / open.sum(index => shares[index])
-  if open.first_where(index => rate * shares[index] > 1.0) is some(index) {
-    var is_certain = copy is_required
-    is_certain[index] = true
-    return plain_chances(shares, is_certain, budget)
-  }
-
-  List.filled_by(shares.size, index => if is_required[index] { 1.0 } else { rate * shares[index] })
 }
 
 type Halvings = Int where 0 <= it <= 12

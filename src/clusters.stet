@@ -17,7 +17,7 @@ type Node { cluster_size: Size = 1, merge: Merge? = none }
 type Merge { parent: Size, time: Size, strength: F64 }
 
 // The share, from 0 to 1, is the most that the edge can be of any cut that it crosses. Edges in the
-// same group run between the same two clusters.
+// same group run between the same two clusters, or are loops at the same node.
 pub data Rating { share: F64, group: Size }
 
 pub fn Clusters.new(graph: Graph, forest_numbers: [Size]) -> Clusters {
@@ -87,7 +87,7 @@ pub fn Clusters.rate(self, graph: Graph) -> List<Rating> {
     // A loop crosses no cut, but with a share of 0 it would almost never be seen again. So it's
     // rated by its share of the weight at its node.
     (group, whole) = if edge.a == edge.b {
-      (Size(edge.a), node_weights[edge.a])
+      (Size(graph.node_count + edge.a), node_weights[edge.a])
     } else {
       @junction(edge.a, edge.b)
     }

@@ -1,6 +1,7 @@
 import ./forests { heaviest_first, peel }
 import ./graphs { Edge }
-import ./samples { Sample, all_sides, clique, exact_cut, graph_of }
+import ./plain { plain_meetings, plain_shares }
+import ./samples { Sample, all_sides, clique, exact_cut, graph_of, lumpy_graph }
 
 fn clusters_of(graph: Graph) -> Clusters { Clusters(graph, peel(graph, heaviest_first(graph))) }
 fn ratings_of(graph: Graph) -> List<Rating> { clusters_of(graph).rate(graph) }
@@ -50,6 +51,30 @@ test "three links between two cliques are a third of their cut each, and in one 
 }
 
 test "a loop is rated by its share of the weight at its node" {
-  graph = Graph.new(2, [Edge { a: 0, b: 0, weight: 1.0 }, Edge { a: 0, b: 1, weight: 3.0 }])
+  node = each(0, 1)
+  graph = Graph.new(2, [Edge { a: node, b: node, weight: 1.0 }, Edge { a: 0, b: 1, weight: 3.0 }])
   expect ratings_of(graph).map(rating => rating.share) == [0.25, 1.0]
+}
+
+test "the shares are the plain version's" (sample: Sample, seed: u64) {
+  for graph in [graph_of(sample), lumpy_graph(seed)] {
+    expect ratings_of(graph).map(rating => rating.share)
+      == plain_shares(graph, heaviest_first(graph))
+  }
+}
+
+test "a group is all the edges between two clusters, and no others" (sample: Sample, seed: u64) {
+  for graph in [graph_of(sample), lumpy_graph(seed)] {
+    groups = ratings_of(graph).map(rating => rating.group)
+    indexes = List<Size>.filled_by(groups.size, index => index)
+    for meeting in plain_meetings(graph, heaviest_first(graph)) {
+      expect indexes.filter(index => groups[index] == groups[meeting.edges[0]]) == meeting.edges
+    }
+  }
+}
+
+test "a loop doesn't compete with the edges that leave its node" {
+  node = each(0, 1)
+  graph = Graph.new(2, [Edge { a: node, b: node, weight: 1.0 }, Edge { a: 0, b: 1, weight: 1.0 }])
+  expect ratings_of(graph)[0].group != ratings_of(graph)[1].group
 }

@@ -1,5 +1,6 @@
 import ./graphs { Edge }
-import ./samples { Sample, clique, connects, graph_of }
+import ./plain { peel_plainly, plain_forest_numbers }
+import ./samples { Sample, clique, graph_of }
 
 test "every edge is listed once, heaviest first" (sample: Sample) {
   graph = graph_of(sample)
@@ -18,24 +19,6 @@ test "the first forest leaves out the lightest edge of a cycle" {
   expect first_forest(graph, heaviest_first(graph)) == [true, false, true]
 }
 
-// Peels one forest at a time, as the spec describes it, and returns the edges of each.
-fn peel_plainly(graph: Graph, order: [Size]) -> List<List<Size>> {
-  var forests = List<List<Size>>()
-  var left = order.filter(index => graph.edges[index].a != graph.edges[index].b)
-  while not left.is_empty() {
-    var forest = List<Size>()
-    for index in left {
-      edges = forest.map(member => graph.edges[member])
-      if not connects(graph.node_count, edges, graph.edges[index]) { forest.push(index) }
-    }
-
-    left.retain(index => not forest.has(index))
-    forests.push(forest)
-  }
-
-  forests
-}
-
 test "the first forest is the plain version's" (sample: Sample) {
   graph = graph_of(sample)
   order = heaviest_first(graph)
@@ -45,12 +28,7 @@ test "the first forest is the plain version's" (sample: Sample) {
 
 fn expect_plain_forests(graph: Graph) {
   order = heaviest_first(graph)
-  var numbers = List<Size>.filled(graph.edges.size, 0)
-  for depth, forest in peel_plainly(graph, order) {
-    for index in forest { numbers[index] = depth + 1 }
-  }
-
-  expect peel(graph, order) == numbers
+  expect peel(graph, order) == plain_forest_numbers(graph, order)
 }
 
 test "peeling in one pass gives the same forests as peeling one at a time" (sample: Sample) {

@@ -1,6 +1,7 @@
 // Graphs for the tests, and slow, plain ways to answer questions about them.
 
 import math
+import random
 import ./graphs { Edge, Graph, max_weight }
 
 // With so few nodes and weights, generated graphs have loops, repeated edges, ties and bridges.
@@ -14,6 +15,26 @@ pub type Sample = List<(SampleNode, SampleNode, SampleWeight)> where it.size <= 
 pub fn graph_of(sample: Sample) -> Graph {
   edges = sample.map(((a, b, weight)) => Edge { a, b, weight: sample_weights[weight] })
   Graph.new(sample_nodes, edges)
+}
+
+// A larger graph, whose 16 nodes fall into lumps of one to five with light edges between them. It
+// has loops, repeated edges and ties too.
+pub fn lumpy_graph(seed: u64) -> Graph {
+  var rng = random.new(seed)
+  lump_size = 1 + rng.below(5)
+  edges = List.filled_by(60, _ => {
+    a = rng.below(16)
+    b = if rng.chance(0.4) {
+      rng.below(16)
+    } else {
+      min(a - a % lump_size + rng.below(lump_size), 15)
+    }
+
+    scale = if a / lump_size == b / lump_size { 8.0 } else { 1.0 }
+    Edge { a, b, weight: scale * F64(1 + rng.below(3)) }
+  })
+
+  Graph.new(16, edges)
 }
 
 // An edge of weight 1 between each two of the nodes from `from` to `to - 1`.

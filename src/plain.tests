@@ -1,0 +1,86 @@
+// Slow, plain versions of each stage, which share no code with the real ones.
+
+import ./graphs { Graph }
+import ./samples { connects }
+
+// Peels one forest at a time, as the spec describes it, and returns the edges of each.
+pub fn peel_plainly(graph: Graph, order: [Size]) -> List<List<Size>> {
+  var forests = List<List<Size>>()
+  var left = order.filter(index => graph.edges[index].a != graph.edges[index].b)
+  while not left.is_empty() {
+    var forest = List<Size>()
+    for index in left {
+      edges = forest.map(member => graph.edges[member])
+      if not connects(graph.node_count, edges, graph.edges[index]) { forest.push(index) }
+    }
+
+    left.retain(index => not forest.has(index))
+    forests.push(forest)
+  }
+
+  forests
+}
+
+// The number of each edge's forest, counting from 1, or 0 for a loop.
+pub fn plain_forest_numbers(graph: Graph, order: [Size]) -> List<Size> {
+  var numbers = List<Size>.filled(graph.edges.size, 0)
+  for depth, forest in peel_plainly(graph, order) {
+    for index in forest { numbers[index] = depth + 1 }
+  }
+
+  numbers
+}
+
+// Where two clusters met, with the indexes of all the edges that run between them.
+pub data Meeting { smaller: List<Int>, strength: F64, edges: List<Size> }
+
+// Merges lists of nodes along the strongest edges first.
+pub fn plain_meetings(graph: Graph, order: [Size]) -> List<Meeting> {
+  numbers = plain_forest_numbers(graph, order)
+  indexes = List<Size>.filled_by(graph.edges.size, index => index)
+  strengths = indexes.map(index => F64(numbers[index]) * graph.edges[index].weight.abs())
+  var clusters = List<List<Int>>.filled_by(graph.node_count, node => [node])
+  var meetings = List<Meeting>()
+  for index in indexes.sorted_by(index => -strengths[index]) {
+    first = clusters[graph.edges[index].a]
+    second = clusters[graph.edges[index].b]
+    if first == second { continue }
+
+    edges = indexes.filter(other => {
+      ends = [graph.edges[other].a, graph.edges[other].b]
+      ends.any(end => first.has(end)) and ends.any(end => second.has(end))
+    })
+
+    smaller = if first.size <= second.size { first } else { second }
+    meetings.push(Meeting { smaller, strength: strengths[index], edges })
+    merged = (first + second).sorted()
+    for node in merged { clusters[node] = merged }
+  }
+
+  meetings
+}
+
+// An edge's share is of the strength that its clusters met with, and a loop's is of the weight at
+// its node.
+pub fn plain_shares(graph: Graph, order: [Size]) -> List<F64> {
+  meetings = plain_meetings(graph, order)
+  List.filled_by(graph.edges.size, index => {
+    edge = graph.edges[index]
+    whole = meetings.first_where(meeting => meeting.edges.has(index))?.strength
+      else graph.edges.filter(other => edge.a == other.a or edge.a == other.b).sum(at => at.weight)
+    if edge.weight == 0.0 { 0.0 } else { edge.weight / whole }
+  })
+}
+
+// Makes any edge certain that would get more than that, and starts again with the others.
+pub fn plain_chances(shares: [F64], is_required: [Bool], budget: Size) -> List<F64> {
+  open = List.filled_by(shares.size, index => index).filter(index => not is_required[index])
+  rate = F64(budget - (shares.size - open.size)) / open.sum(index => shares[index])
+  if open.first_where(index => rate * shares[index] > 1.0) is some(index) {
+    var is_certain = copy is_required
+    is_certain[index] = true
+    return plain_chances(shares, is_certain, budget)
+  }
+
+  List.filled_by(shares.size, index => if is_required[index] { 1.0 } else { rate * shares[index] })
+}
