@@ -1,5 +1,6 @@
 import random
-import ./src/samples { Sample, clique, components, connects, exact_cut, graph_of }
+import ./src/plain { plain_chances, plain_forest_numbers, plain_meetings, plain_shares }
+import ./src/samples { Sample, clique, components, connects, exact_cut, graph_of, lumpy_graph }
 
 fn thin_with(seed: u64, graph: Graph, budget: Int) -> Thinned {
   var rng = random.new(seed)
@@ -44,6 +45,13 @@ test "a budget that's too small is refused, with the one that's needed" (sample:
   }
 }
 
+test "a refused call takes no random numbers" (sample: Sample, seed: u64) {
+  graph = graph_of(sample)
+  var rng = random.new(seed), untouched = random.new(seed)
+  expect thin(graph, least_budget(graph) - 1, edit rng) fails BudgetTooSmall { .. }
+  expect rng.next() == untouched.next()
+}
+
 expect "{BudgetTooSmall { needed: 7 }}" == "this graph needs a budget of at least 7 edges"
 
 test "a budget that covers every edge changes nothing" (sample: Sample) {
@@ -59,6 +67,34 @@ test "the seed decides which edges are kept, but not their chances" {
   expect thin_with(1, graph, 30) == first
   expect thin_with(2, graph, 30).sources != first.sources
   expect thin_with(2, graph, 30).chances == first.chances
+}
+
+test "the chances are the plain version's" (sample: Sample, seed: u64, extra: u8) {
+  for graph in [graph_of(sample), lumpy_graph(seed)] {
+    budget = min(least_budget(graph) + Int(extra) % 40, graph.edges.size)
+    order = heaviest_first(graph)
+    shares = plain_shares(graph, order).map(share => max(share, 1e-200))
+    is_first = plain_forest_numbers(graph, order).map(number => number == 1)
+    chances = thin_with(seed, graph, budget).chances
+
+    // Every edge gets a ticket out of 2^32, however small its share, and the others pay for that.
+    tolerance = F64(graph.edges.size + 2) / F64(1 << 32)
+    for index, chance in plain_chances(shares, is_first, budget) {
+      expect (chances[index] - chance).abs() <= tolerance
+    }
+  }
+}
+
+test "two clusters keep as many edges between them as they can expect, rounded up or down" (
+  seed: u64,
+  extra: u8,
+) {
+  graph = lumpy_graph(seed)
+  thinned = thin_with(seed, graph, 16 + Int(extra) % 40)
+  for meeting in plain_meetings(graph, heaviest_first(graph)) {
+    kept = meeting.edges.count(index => thinned.sources.has(index))
+    expect (F64(kept) - meeting.edges.sum(index => thinned.chances[index])).abs() < 1.0
+  }
 }
 
 test "over many draws, each edge averages its original weight" {
@@ -86,6 +122,42 @@ test "a thin connection between two cliques stays close to its weight" {
 
   // Keeping a quarter of the edges evenly would lose all six links in one draw out of six.
   expect (cut_weight(thinned.edges, List.filled_by(40, node => node)) - 6.0).abs() <= 1.5
+}
+
+// This judges only the results, so it should outlast any change to how they're drawn.
+test "thin connections stay far closer than by an even coin, and no node is far off" {
+  // Four cliques of very different sizes and weights form a ring, with eight links at each joint.
+  starts = [0, 40, 60, 70, 78]
+  var edges = List<Edge>()
+  for at, weight in [1.0, 30.0, 0.1, 5.0] {
+    edges.append(clique(starts[at], starts[at + 1]).map(edge => Edge { ..edge, weight }))
+    for link in 0..8 {
+      edges.push(Edge { a: starts[at] + link, b: starts[(at + 1) % 4] + link, weight: 0.05 })
+    }
+  }
+
+  graph = Graph.new(78, edges)
+  draws = List.filled_by(20, seed => thin_with(u64(seed), graph, 400).edges)
+  for at in 0..4 {
+    side = List.filled_by(starts[at + 1] - starts[at], node => starts[at] + node)
+    expect typical_error(graph, draws, side) <= error_by_coin(graph, 400, side) / 3.0
+  }
+
+  // A node keeps about ten edges, so its error should be near one over the square root of that.
+  for node in 0..78 { expect typical_error(graph, draws, [node]) <= 0.5 }
+}
+
+// The root mean square of a cut's errors, as a fraction of its weight.
+fn typical_error(graph: Graph, draws: [List<Edge>], side: [Int]) -> F64 {
+  whole = exact_cut(graph.edges, side)
+  (draws.sum(kept => (exact_cut(kept, side) / whole - 1.0).powi(2)) / F64(draws.size)).sqrt()
+}
+
+// What that would be if each edge were kept on its own, all with the same chance.
+fn error_by_coin(graph: Graph, budget: Int, side: [Int]) -> F64 {
+  squares = graph.edges.map(edge => Edge { ..edge, weight: edge.weight.powi(2) })
+  odds_against = F64(graph.edges.size - budget) / F64(budget)
+  (odds_against * exact_cut(squares, side)).sqrt() / exact_cut(graph.edges, side)
 }
 
 fn is_close(actual: F64, expected: F64) -> Bool { (actual - expected).abs() <= 1e-14 * expected }
@@ -119,6 +191,35 @@ test "the trial cuts are each node, the clusters and some random halves" {
 
   halves = thinned.trial_cuts.filter(cut => cut.kind == :random_half).map(cut => cut.side)
   expect Set.of(halves).size == 16 and halves.all(side => side.size == 15)
+}
+
+test "every cluster of two or more nodes is tried, where it meets a larger one" (
+  sample: Sample,
+  seed: u64,
+) {
+  for graph in [graph_of(sample), lumpy_graph(seed)] {
+    cuts = thin_with(seed, graph, graph.node_count).trial_cuts.filter(cut => cut.kind == :cluster)
+    smaller = plain_meetings(graph, heaviest_first(graph)).map(meeting => meeting.smaller)
+    expect cuts.map(cut => cut.side).sorted() == smaller.filter(side => side.size > 1).sorted()
+  }
+}
+
+test "each half of the nodes is tried about as often as any other" {
+  (node_count, half_count) = each((2, 2), (3, 3), (5, 10), (6, 20))
+  graph = Graph.new(node_count, [])
+  var counts = Map<List<Int>, Int>(), rng = random.new(1)
+  for _ in 0..1000 {
+    for cut in thin(graph, 0, edit rng).trial_cuts {
+      if cut.kind == :random_half { counts.increment(cut.side) }
+    }
+  }
+
+  expected = 16_000.0 / F64(half_count)
+  expect counts.size == half_count
+  for side, count in counts {
+    expect side.size == node_count / 2
+    expect (F64(count) - expected).abs() <= 4.0 * expected.sqrt()
+  }
 }
 
 test "a graph with fewer than two nodes has no cuts" {
