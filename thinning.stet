@@ -87,7 +87,7 @@ fn winners(tickets: [Int], groups: [Size], edit rng: Rng) -> List<Size> {
   }
 
   var drawn = copy tickets, indexes = List<Size>()
-  lottery.draw(edit drawn, certain, groups, limit => rng.below(limit))
+  lottery.draw(edit drawn, certain, groups, edit rng)
   for index, count in drawn {
     invariant indexes.size * certain == drawn[..index].sum()
     invariant every earlier in indexes { earlier < index }

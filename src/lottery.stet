@@ -5,62 +5,93 @@
 // edge wins exactly as often as its tickets say. None changes the total, so the number of winners
 // is fixed, which it wouldn't be with a coin for each edge.
 
+part fairness
+
+import random { Rng }
+
+// Where the rolls come from. `below(n)` returns a random number from 0 to n - 1. The package only
+// uses an Rng, and the tests have dice that go through every roll.
+pub trait Dice { below(edit self, limit: Int) -> Int }
+
+Rng is Dice {
+  fn below(edit self, limit: Int) -> Int {
+    claim identical((result, self), next_below(old self, limit))
+
+    @below(limit)
+  }
+}
+
+// The edges meet those of their own group first, and then the ones that are undecided all meet.
+type Round = groups | final
+
 // Leaves each edge with `whole` tickets if it's kept, or else with none. The tickets have to add up
-// to a whole number of winners. `below(n)` returns a random number from 0 to n - 1.
+// to a whole number of winners.
 //
 // Each group is settled on its own first, so it gets the number of winners that it can expect,
 // rounded up or down. That keeps luck from thinning a connection that's thin already.
-pub fn draw(edit tickets: [Int], whole: Int, groups: [Size], below: fn(Int) -> Int) {
+pub fn draw<D: Dice + Copy>(edit tickets: [Int], whole: Int, groups: [Size], edit dice: D) {
   require groups.size == tickets.size
-  proved require whole > 0,
-    tickets.sum() % whole == 0,
-    every count in tickets { 0 <= count <= whole }
+  proved require can_be_drawn(tickets, whole)
 
   claim tickets.sum() == (old tickets).sum()
   claim every count in tickets { count == 0 or count == whole }
   claim keeps_decided(old tickets, tickets, whole)
+  claim tickets == outcome(old tickets, whole, groups, 0, old dice)
 
-  group_count = (groups.max() else 0) + 1
-  settle(edit tickets, whole, group_count, index => groups[index], below)
-  settle(edit tickets, whole, 1, _ => 0, below)
+  settle(edit tickets, whole, groups, :groups, edit dice)
+  settle(edit tickets, whole, groups, :final, edit dice)
   proof none_is_left_over(tickets, whole)
 }
 
-// Holds duels within each group until at most one of its edges is undecided.
-fn settle(
+fn Round.group_of(self, groups: [Size], index: Size) -> Size {
+  if self == :groups { groups[index] } else { 0 }
+}
+
+// Holds duels within each of a round's groups until at most one of its edges is undecided.
+fn settle<D: Dice + Copy>(
   edit tickets: [Int],
   whole: Int,
-  group_count: Size,
-  group_of: fn(Size) -> Size,
-  below: fn(Int) -> Int,
+  groups: [Size],
+  round: Round,
+  edit dice: D,
 ) {
-  proved require every count in tickets { 0 <= count <= whole }
+  require groups.size == tickets.size
+  proved require 0 < whole <= 1 << 32, every count in tickets { 0 <= count <= whole }
 
+  spec start = if round == :groups { 0 } else { groups.size }
   claim tickets.sum() == (old tickets).sum() and every count in tickets { 0 <= count <= whole }
   claim keeps_decided(old tickets, tickets, whole)
-  claim if group_count == 1 { has_one_undecided_at_most(tickets, whole) }
+  claim if round == :final { has_one_undecided_at_most(tickets, whole) }
+  claim outcome(tickets, whole, groups, start + groups.size, dice)
+    == outcome(old tickets, whole, groups, start, old dice)
 
+  group_count = if round == :groups { (groups.max() else 0) + 1 } else { 1 }
   var waiting = List<Size?>.filled(group_count, none)
   for index in 0..tickets.size {
     invariant keeps_decided(old tickets, tickets, whole)
-    invariant every slot in waiting {
-      if slot is some(at) { at < index and 0 < (old tickets)[at] < whole }
-    }
-
-    invariant if group_count == 1 {
-      every at in 0..index {
-        if 0 < tickets[at] < whole { waiting[0] == at }
+    invariant every count in tickets { 0 <= count <= whole }
+    invariant every group, slot in waiting {
+      if slot is some(at) {
+        at < index and 0 < tickets[at] < whole and round.group_of(groups, at) == group
       }
     }
 
+    invariant every at in 0..index {
+      if 0 < tickets[at] < whole { waiting[round.group_of(groups, at)] == at }
+    }
+
+    invariant outcome(tickets, whole, groups, start + index, dice)
+      == outcome(old tickets, whole, groups, start, old dice)
+
     if not 0 < tickets[index] < whole { continue }
-    group = group_of(index)
+    group = round.group_of(groups, index)
+    proof rival_is_waiting(tickets, whole, groups, start + index, waiting[group])
     rival = waiting[group] else {
       waiting[group] = index
       continue
     }
 
-    roll = below(stake(tickets[rival], tickets[index], whole))
+    roll = dice.below(stake(tickets[rival], tickets[index], whole))
     (rival_after, after) = duel(tickets[rival], tickets[index], whole, roll)
     tickets[rival] = rival_after
     tickets[index] = after
@@ -92,34 +123,6 @@ fn duel(first: Int, second: Int, whole: Int, roll: Int) -> (Int, Int) {
   won = min(first + second, whole)
   lost = first + second - won
   if roll < first - lost { (won, lost) } else { (lost, won) }
-}
-
-// Over all of its rolls, each side of a duel ends on average with the tickets that it brought.
-pub proof fn duel_is_fair(first: Int, second: Int, whole: Int) {
-  require 0 < first < whole, 0 < second < whole, whole <= 1 << 32
-
-  spec rolls = range_list(0, stake(first, second, whole))
-  claim rolls.size > 0
-  claim rolls.sum(roll => duel(first, second, whole, roll).0) == rolls.size * first
-  claim rolls.sum(roll => duel(first, second, whole, roll).1) == rolls.size * second
-
-  first_rolls(first, second, whole, rolls.size)
-}
-
-// What each side gets from the rolls below `count`.
-proof fn first_rolls(first: Int, second: Int, whole: Int, count: Int) {
-  require 0 < first < whole, 0 < second < whole, whole <= 1 << 32, 0 <= count <= whole
-  decreases count
-
-  spec won = min(first + second, whole)
-  spec lost = first + second - won
-  spec wins = min(count, first - lost)
-  claim range_list(0, count).sum(roll => duel(first, second, whole, roll).0)
-    == wins * won + (count - wins) * lost
-  claim range_list(0, count).sum(roll => duel(first, second, whole, roll).1)
-    == wins * lost + (count - wins) * won
-
-  if count > 0 { first_rolls(first, second, whole, count - 1) }
 }
 
 spec fn keeps_decided(before: [Int], after: [Int], whole: Int) -> Bool {

@@ -14,17 +14,24 @@ fn completed(counts: Counts) -> List<Int> {
 
 data Outcome { tickets: List<Int>, one_in: Int }
 
+// Gives these rolls and then 0s, and notes each limit that it's asked for.
+type LoadedDice { rolls: List<Int>, limits: List<Int> = [] }
+
+LoadedDice is Dice {
+  fn below(edit self, limit: Int) -> Int {
+    @limits.push(limit)
+    @rolls.get(@limits.size - 1) else 0
+  }
+}
+
 // Every way that a draw can end once it has begun with these rolls.
 fn outcomes(start: [Int], groups: [Size], rolls: [Int]) -> List<Outcome> {
-  var tickets = copy start, limits = List<Int>()
-  draw(edit tickets, few, groups, limit => {
-    limits.push(limit)
-    rolls.get(limits.size - 1) else 0
-  })
+  var tickets = copy start, dice = LoadedDice { rolls }
+  draw(edit tickets, few, groups, edit dice)
 
   var one_in = 1
-  for limit in limits { one_in *= limit }
-  next_limit = limits.get(rolls.size) else return [Outcome { tickets, one_in }]
+  for limit in dice.limits { one_in *= limit }
+  next_limit = dice.limits.get(rolls.size) else return [Outcome { tickets, one_in }]
   List.filled_by(next_limit, roll => roll).flat_map(roll => outcomes(start, groups, rolls + [roll]))
 }
 
@@ -56,7 +63,7 @@ test "a group gets the winners that it can expect, rounded up or down" (seed: u6
   start = half + half.map(count => 1000 - count)
   groups = List<Size>.filled_by(40, _ => rng.below(5))
   var tickets = copy start
-  draw(edit tickets, 1000, groups, limit => rng.below(limit))
+  draw(edit tickets, 1000, groups, edit rng)
 
   var gains = [0; 5]
   for index, group in groups { gains[group] += tickets[index] - start[index] }
