@@ -48,6 +48,38 @@ pub fn thin(graph: Graph, budget: Int, edit rng: Rng) -> Thinned fails BudgetToo
   claim if succeeds { has_only_scaled_originals(graph, result) }
   claim if succeeds { has_same_components(graph, result) }
   claim if succeeds { keeps_bridges(graph, result) }
+  claim if succeeds { is_a_fair_draw(Odds(graph, budget), old rng, result) }
+  claim if fails { identical(rng, old rng) }
+
+  odds = Odds(graph, budget)
+  chances = odds.tickets.map(count => chance_of(count))
+  sources = winners(odds.tickets, odds.groups, edit rng)
+  edges = sources.map(index => scaled_up(graph.edges[index], chances[index]))
+  trial_cuts = cuts.try_cuts(graph, edges, odds.clusters.smaller_sides(), edit rng)
+  thinned = Thinned { edges, sources, chances, trial_cuts }
+  proof forest_is_enough(graph, odds.is_required, thinned)
+  proof draw_was_fair(odds, old rng, thinned)
+  thinned
+}
+
+// All that's decided before the first random number is taken. The lists have an item for each edge.
+type Odds { is_required: List<Bool>, tickets: List<Int>, groups: List<Size>, clusters: Clusters }
+
+fn Odds.new(graph: Graph, budget: Int) -> Odds fails BudgetTooSmall {
+  claim if budget >= min(graph.node_count, graph.edges.size) { succeeds }
+  claim if succeeds {
+    result.is_required.size == graph.edges.size
+      and result.tickets.size == graph.edges.size
+      and result.groups.size == graph.edges.size
+      and result.tickets.sum() == min(budget, graph.edges.size) * certain
+      and (every index, count in result.tickets {
+        1 <= count <= certain and (count == certain or not result.is_required[index])
+      })
+      and every side: List<Int> {
+        forest_crosses(graph, result.is_required, side)
+          or every edge in graph.edges { not edge.crosses(side) }
+      }
+  }
 
   order = heaviest_first(graph)
   is_required = first_forest(graph, order)
@@ -58,13 +90,7 @@ pub fn thin(graph: Graph, budget: Int, edit rng: Rng) -> Thinned fails BudgetToo
   ratings = clusters.rate(graph)
   shares = ratings.map(rating => rating.share)
   tickets = allot(shares, is_required, min(budget, graph.edges.size))
-  chances = tickets.map(count => chance_of(count))
-  sources = winners(tickets, ratings.map(rating => rating.group), edit rng)
-  edges = sources.map(index => scaled_up(graph.edges[index], chances[index]))
-  trial_cuts = cuts.try_cuts(graph, edges, clusters.smaller_sides(), edit rng)
-  thinned = Thinned { edges, sources, chances, trial_cuts }
-  proof forest_is_enough(graph, is_required, thinned)
-  thinned
+  Odds { is_required, tickets, groups: ratings.map(rating => rating.group), clusters }
 }
 
 // Returns the total weight of the edges that have just one end in `side`. To try a cut of your own,
@@ -86,11 +112,16 @@ fn winners(tickets: [Int], groups: [Size], edit rng: Rng) -> List<Size> {
     if count == certain { result.has(index) }
   }
 
+  spec outcome = lottery.outcome(tickets, certain, groups, 0, old rng)
+  claim outcome.size == tickets.size
+    and every index, count in outcome { result.has(index) == (count == certain) }
+
   var drawn = copy tickets, indexes = List<Size>()
   lottery.draw(edit drawn, certain, groups, edit rng)
   for index, count in drawn {
     invariant indexes.size * certain == drawn[..index].sum()
     invariant every earlier in indexes { earlier < index }
+    invariant every at in 0..index { indexes.has(at) == (drawn[at] == certain) }
 
     if count == certain { indexes.push(index) }
   }
@@ -121,6 +152,21 @@ pub spec fn has_only_scaled_originals(graph: Graph, thinned: Thinned) -> Bool {
           graph.edges[source].weight / thinned.chances[source],
         )
     }
+}
+
+// The edges that are kept are those that win a lottery with the caller's random numbers, and each
+// edge's reported chance is its real one, over all the rolls that this lottery could have had.
+spec fn is_a_fair_draw(odds: Odds, rng: Rng, thinned: Thinned) -> Bool {
+  lottery.can_be_drawn(odds.tickets, 1 << 32) and every index, chance in thinned.chances {
+    thinned.sources.has(index)
+        == (lottery.outcome(odds.tickets, 1 << 32, odds.groups, 0, rng).get(index) == 1 << 32)
+      and is_fraction(chance, lottery.average_prize(odds.tickets, 1 << 32, odds.groups, 0, index))
+  }
+}
+
+// Whether `chance` is this many out of 2^32. An F64 holds that with no rounding.
+spec fn is_fraction(chance: F64, count: Int) -> Bool {
+  0 < count <= 1 << 32 and identical(chance, F64(count) / 4294967296.0)
 }
 
 // A set of nodes is cut off from the rest in one graph exactly when it's cut off in the other.
@@ -163,5 +209,23 @@ proof fn forest_is_enough(graph: Graph, is_in_forest: [Bool], thinned: Thinned) 
     if flag {
       any kept in thinned.edges { kept == graph.edges[index] }
     }
+  }
+}
+
+proof fn draw_was_fair(odds: Odds, rng: Rng, thinned: Thinned) {
+  require lottery.can_be_drawn(odds.tickets, certain)
+  require odds.groups.size == odds.tickets.size, thinned.chances.size == odds.tickets.size
+  require every index, count in odds.tickets {
+    is_fraction(thinned.chances[index], count)
+      and thinned.sources.has(index)
+        == (lottery.outcome(odds.tickets, certain, odds.groups, 0, rng).get(index) == certain)
+  }
+
+  claim is_a_fair_draw(odds, rng, thinned)
+
+  prove every index, count in odds.tickets {
+    lottery.average_prize(odds.tickets, certain, odds.groups, 0, index) == count
+  } by {
+    lottery.draw_is_fair(odds.tickets, certain, odds.groups, index)
   }
 }

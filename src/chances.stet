@@ -14,6 +14,7 @@ const least_share = 1e-200
 pub fn chance_of(tickets: Int) -> F64 {
   claim if 1 <= tickets <= certain { 0.0 < result <= 1.0 }
   claim if tickets == certain { result == 1.0 }
+  claim identical(result, F64(tickets) / 4294967296.0)
 
   F64(tickets) / F64(certain)
 }
