@@ -42,6 +42,8 @@ BudgetTooSmall is Shown {
 // Keeps `budget` of the graph's edges, or all of them if there are fewer. A budget of one edge for
 // each node is always enough.
 pub fn thin(graph: Graph, budget: Int, edit rng: Rng) -> Thinned fails BudgetTooSmall {
+  claim succeeds == (budget >= least_budget_for(graph))
+  claim if fails BudgetTooSmall { needed } { needed == least_budget_for(graph) }
   claim if budget >= min(graph.node_count, graph.edges.size) { succeeds }
   claim if succeeds { result.edges.size == min(budget, graph.edges.size) }
   claim if succeeds { gives_every_edge_a_chance(graph, result) }
@@ -66,6 +68,8 @@ pub fn thin(graph: Graph, budget: Int, edit rng: Rng) -> Thinned fails BudgetToo
 type Odds { is_required: List<Bool>, tickets: List<Int>, groups: List<Size>, clusters: Clusters }
 
 fn Odds.new(graph: Graph, budget: Int) -> Odds fails BudgetTooSmall {
+  claim succeeds == (budget >= least_budget_for(graph))
+  claim if fails BudgetTooSmall { needed } { needed == least_budget_for(graph) }
   claim if budget >= min(graph.node_count, graph.edges.size) { succeeds }
   claim if succeeds {
     result.is_required.size == graph.edges.size
@@ -132,6 +136,12 @@ fn winners(tickets: [Int], groups: [Size], edit rng: Rng) -> List<Size> {
 fn scaled_up(edge: Edge, chance: F64) -> Edge { Edge { ..edge, weight: edge.weight / chance } }
 
 // The claims of `thin` are written in terms of these definitions.
+
+// Connecting a component takes one edge fewer than it has nodes. If the graph has other edges too,
+// they need one more place between them.
+pub spec fn least_budget_for(graph: Graph) -> Int {
+  min(graph.node_count - graph.component_count() + 1, graph.edges.size)
+}
 
 pub spec fn gives_every_edge_a_chance(graph: Graph, thinned: Thinned) -> Bool {
   thinned.chances.size == graph.edges.size

@@ -29,6 +29,7 @@ pub fn first_forest(graph: Graph, order: [Size]) -> List<Bool> {
 
   claim result.size == graph.edges.size
   claim result.count(flag => flag) <= max(graph.node_count - 1, 0)
+  claim result.count(flag => flag) == graph.node_count - graph.component_count()
   claim every side: List<Int> {
     forest_crosses(graph, result, side) or every edge in graph.edges { not edge.crosses(side) }
   }
@@ -51,7 +52,18 @@ pub fn first_forest(graph: Graph, order: [Size]) -> List<Bool> {
       0 <= trees.smallest_in_set(node) <= node and not was_root[trees.smallest_in_set(node)]
     }
 
-    invariant is_in_forest.count(flag => flag) <= was_root.count(flag => flag)
+    invariant every node in 0..graph.node_count {
+      was_root[node] == (trees.smallest_in_set(node) != node)
+    }
+
+    invariant every side: List<Int> { not graph.is_cut_off(side) or splits_no_tree(trees, side) }
+    invariant every index_, flag in is_in_forest {
+      if flag {
+        trees.smallest_in_set(graph.edges[index_].a) == trees.smallest_in_set(graph.edges[index_].b)
+      }
+    }
+
+    invariant is_in_forest.count(flag => flag) == was_root.count(flag => flag)
 
     edge = graph.edges[index]
     spec larger_root = max(trees.smallest_in_set(edge.a), trees.smallest_in_set(edge.b))
@@ -61,6 +73,7 @@ pub fn first_forest(graph: Graph, order: [Size]) -> List<Bool> {
     }
   }
 
+  proof roots_are_components(graph, trees, was_root)
   is_in_forest
 }
 
@@ -129,4 +142,46 @@ pub spec fn forest_crosses(graph: Graph, is_in_forest: [Bool], side: [Int]) -> B
 
 spec fn splits_no_tree(trees: UnionFind, side: [Int]) -> Bool {
   every node: Int { side.has(node) == side.has(trees.smallest_in_set(node)) }
+}
+
+// Once every edge is inside a tree, each tree is a component, and its root is its smallest node.
+proof fn roots_are_components(graph: Graph, trees: UnionFind, was_root: [Bool]) {
+  require was_root.size == graph.node_count
+  require every edge in graph.edges {
+    trees.smallest_in_set(edge.a) == trees.smallest_in_set(edge.b)
+  }
+
+  require every side: List<Int> { not graph.is_cut_off(side) or splits_no_tree(trees, side) }
+  require every node in 0..graph.node_count {
+    0 <= trees.smallest_in_set(node) <= node
+      and was_root[node] == (trees.smallest_in_set(node) != node)
+  }
+
+  claim was_root.count(flag => flag) == graph.node_count - graph.component_count()
+
+  prove every node in 0..graph.node_count {
+    graph.starts_component(node) == not was_root[node]
+  } by {
+    if not was_root[node] {
+      spec tree =
+        range_list(0, graph.node_count).filter(other => trees.smallest_in_set(other) == node)
+      prove every other in 0..graph.node_count {
+        tree.has(other) == (trees.smallest_in_set(other) == node)
+      }
+
+      side_starts_component(graph, tree, node)
+    }
+  }
+
+  prove every count in 0..graph.node_count + 1 {
+    was_root[..count].count(flag => flag)
+      == count - range_list(0, count).count(node => graph.starts_component(node))
+  }
+}
+
+proof fn side_starts_component(graph: Graph, side: [Int], node: Int) {
+  require graph.is_cut_off(side), side.has(node), side.size <= graph.node_count
+  require every other in side { 0 <= node <= other < graph.node_count }
+
+  claim graph.starts_component(node)
 }

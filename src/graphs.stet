@@ -69,3 +69,19 @@ internal fn Edge.has_valid_weight(self) -> Bool { 0.0 <= @weight <= max_weight }
 
 // Whether this edge crosses the cut between `side` and the other nodes.
 pub spec fn Edge.crosses(self, side: [Int]) -> Bool { side.has(@a) != side.has(@b) }
+
+// Whether no edge joins `side` to the other nodes.
+pub spec fn Graph.is_cut_off(self, side: [Int]) -> Bool {
+  every edge in @edges { not edge.crosses(side) }
+}
+
+// Each component is counted by its smallest node, which is cut off from all the nodes below it.
+pub spec fn Graph.component_count(self) -> Int {
+  range_list(0, @node_count).count(node => @starts_component(node))
+}
+
+pub spec fn Graph.starts_component(self, node: Int) -> Bool {
+  any side: List<Int> {
+    @is_cut_off(side) and side.has(node) and every other in side { other >= node }
+  }
+}
