@@ -51,14 +51,39 @@ pub fn Graph.new(node_count: Size, take edges: List<Edge>) -> Graph fails Invali
 // Where each node's part would start in a list with an item for each end of an edge, and then that
 // list's size.
 pub fn degree_offsets(node_count: Size, edges: [Edge]) -> List<Size> {
+  proved require node_count <= max_size, edges.size <= max_size
+  proved require every edge in edges { edge.is_among(node_count) }
+
+  claim result.size == node_count + 1
+  claim every node, offset in result { offset == ends_below(edges, node) }
+
   var offsets = List<Size>.filled(node_count + 1, 0)
-  for edge in edges {
+  for at, edge in edges {
+    invariant every node, count in offsets {
+      count == ends_below(edges[..at], node) - ends_below(edges[..at], node - 1)
+    }
+
     offsets[edge.a + 1] += 1
     offsets[edge.b + 1] += 1
   }
 
-  for node in 0..node_count { offsets[node + 1] += offsets[node] }
+  for node in 0..node_count {
+    invariant every other, offset in offsets {
+      offset
+        == ends_below(edges, other) - if other <= node { 0 } else { ends_below(edges, other - 1) }
+    }
+
+    offsets[node + 1] += offsets[node]
+  }
+
   offsets
+}
+
+// How many ends of edges are at nodes below this one.
+pub spec fn ends_below(edges: [Edge], node: Int) -> Int {
+  claim 0 <= result <= 2 * edges.size
+
+  edges.count(edge => edge.a < node) + edges.count(edge => edge.b < node)
 }
 
 internal fn Edge.is_among(self, node_count: Size) -> Bool {
