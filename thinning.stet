@@ -51,6 +51,7 @@ pub fn thin(graph: Graph, budget: Int, edit rng: Rng) -> Thinned fails BudgetToo
   claim if succeeds { has_same_components(graph, result) }
   claim if succeeds { keeps_bridges(graph, result) }
   claim if succeeds { is_a_fair_draw(Odds(graph, budget), old rng, result) }
+  claim if succeeds { reports_real_errors(graph, result) }
   claim if fails { identical(rng, old rng) }
 
   odds = Odds(graph, budget)
@@ -75,6 +76,7 @@ fn Odds.new(graph: Graph, budget: Int) -> Odds fails BudgetTooSmall {
     result.is_required.size == graph.edges.size
       and result.tickets.size == graph.edges.size
       and result.groups.size == graph.edges.size
+      and result.clusters.node_count() == graph.node_count
       and result.tickets.sum() == min(budget, graph.edges.size) * certain
       and (every index, count in result.tickets {
         1 <= count <= certain and (count == certain or not result.is_required[index])
@@ -198,6 +200,15 @@ pub spec fn keeps_bridges(graph: Graph, thinned: Thinned) -> Bool {
       }
     }
   }
+}
+
+// The cuts around each node and 16 halves are among those tried, and each trial cut has its real
+// weights and error.
+pub spec fn reports_real_errors(graph: Graph, thinned: Thinned) -> Bool {
+  cuts.has_nodes_and_halves(thinned.trial_cuts, graph.node_count)
+    and every cut in thinned.trial_cuts {
+      cuts.is_side(cut.side, graph.node_count) and cut.is_true_of(graph.edges, thinned.edges)
+    }
 }
 
 // The components and the bridges depend only on keeping the first forest.

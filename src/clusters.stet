@@ -5,12 +5,21 @@
 // edge's strength. A cut that separates the ends of a path separates the ends of one of its edges,
 // so merging nodes along the strongest edges first gives such a bound for every pair of nodes.
 
+import ./cuts { is_side }
 import ./forests { descending }
 import ./graphs { Graph }
 
 // A union-find that remembers its merges. The smaller cluster always goes under the larger one and
 // paths are never shortened, so a tree is at most log2(nodes) deep.
 pub type Clusters { nodes: List<Node> }
+  // Each step toward a root is by a later merge, so no path has a cycle.
+  claim every node in @nodes {
+    if node.merge is some(merge) {
+      merge.parent < @nodes.size and merge.time < @nodes[merge.parent].merge_time()
+    }
+  }
+
+pub spec fn Clusters.node_count(self) -> Int { @nodes.size }
 
 // The merge is the one that put this node's cluster under another, and is none for a root.
 type Node { cluster_size: Size = 1, merge: Merge? = none }
@@ -21,6 +30,8 @@ type Merge { parent: Size, time: Size, strength: F64 }
 pub data Rating { share: F64, group: Size }
 
 pub fn Clusters.new(graph: Graph, forest_numbers: [Size]) -> Clusters {
+  claim result.node_count() == graph.node_count
+
   var links = List.filled_by(graph.edges.size, index => {
     edge = graph.edges[index]
     (F64(forest_numbers[index]) * edge.weight, u32(edge.a), u32(edge.b))
@@ -28,11 +39,20 @@ pub fn Clusters.new(graph: Graph, forest_numbers: [Size]) -> Clusters {
 
   links.sort_by_int(((strength, _, _)) => descending(strength))
   var clusters = Clusters { nodes: List.filled(graph.node_count, Node {}) }
-  for time, (strength, a, b) in links { clusters.merge(a, b, time, strength) }
+  for time, (strength, a, b) in links {
+    invariant clusters.nodes.size == graph.node_count and clusters.is_older_than(time)
+
+    clusters.merge(a, b, time, strength)
+  }
+
   clusters
 }
 
 fn Clusters.merge(edit self, a: Size, b: Size, time: Size, strength: F64) {
+  proved require @is_older_than(time)
+
+  claim @nodes.size == old @nodes.size and @is_older_than(time + 1)
+
   var child = @root(a), parent = @root(b)
   if child == parent { return }
   if @nodes[child].cluster_size > @nodes[parent].cluster_size { swap(edit child, edit parent) }
@@ -40,7 +60,15 @@ fn Clusters.merge(edit self, a: Size, b: Size, time: Size, strength: F64) {
   @nodes[parent].cluster_size += @nodes[child].cluster_size
 }
 
+spec fn Clusters.is_older_than(self, time: Int) -> Bool {
+  every node in @nodes {
+    if node.merge is some(merge) { merge.time < time }
+  }
+}
+
 fn Clusters.root(self, node: Size) -> Size {
+  claim result < @nodes.size and @nodes[result].merge is none
+
   var at = node
   while @nodes[at].merge is some(merge) { at = merge.parent }
   at
@@ -50,22 +78,33 @@ fn Clusters.root(self, node: Size) -> Size {
 fn Clusters.junction(self, a: Size, b: Size) -> (Size, F64) {
   var earlier = a, later = b
   loop {
-    if @merge_time(earlier) > @merge_time(later) { swap(edit earlier, edit later) }
+    if @nodes[earlier].merge_time() > @nodes[later].merge_time() { swap(edit earlier, edit later) }
     merge = @nodes[earlier].merge else panic("an edge's ends are in the same tree")
     if merge.parent == later { return (earlier, merge.strength) }
     earlier = merge.parent
   }
 }
 
-fn Clusters.merge_time(self, node: Size) -> Int { @nodes[node].merge?.time else Int.max_value() }
+fn Node.merge_time(self) -> Int { @merge?.time else Int.max_value() }
 
 // Returns the nodes of the smaller cluster in each merge, unless it's a single node. A node is in
 // at most log2(nodes) of them.
 pub fn Clusters.smaller_sides(self) -> List<List<Int>> {
+  claim every side in result { is_side(side, @node_count()) }
+
   var sides = List.filled(@nodes.size, List<Int>())
   for node in 0..@nodes.size {
+    invariant every side in sides { is_side(side, node) }
+
     var at = node
     while @nodes[at].merge is some(merge) {
+      invariant every other, side in sides {
+        is_side(
+          side,
+          if @nodes[other].merge_time() < @nodes[at].merge_time() { node + 1 } else { node },
+        )
+      }
+
       if @nodes[at].cluster_size > 1 { sides[at].push(node) }
       at = merge.parent
     }
