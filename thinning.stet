@@ -28,7 +28,16 @@ pub data Thinned {
 }
 
 // The size of the largest error on any trial cut, as a fraction. Other cuts may be further off.
-pub fn Thinned.worst_error(self) -> F64 { @trial_cuts.map(cut => cut.error.abs()).max() else 0.0 }
+pub fn Thinned.worst_error(self) -> F64 {
+  claim every cut in @trial_cuts { not cut.error.abs() > result }
+  claim if @trial_cuts.is_empty() {
+    result == 0.0
+  } else {
+    any cut in @trial_cuts { identical(result, cut.error.abs()) }
+  }
+
+  @trial_cuts.map(cut => cut.error.abs()).max() else 0.0
+}
 
 // A smaller budget would have to split the graph, or give some edge no chance at all.
 pub data BudgetTooSmall { needed: Size }
@@ -102,8 +111,23 @@ fn Odds.new(graph: Graph, budget: Int) -> Odds fails BudgetTooSmall {
 // Returns the total weight of the edges that have just one end in `side`. To try a cut of your own,
 // call this on the original's edges and on the thinned ones.
 pub fn cut_weight(edges: [Edge], side: [Int]) -> F64 {
+  claim identical(result, cuts.crossing_weights(edges, side).sum())
+
   nodes = Set.of(side)
-  edges.sum(edge => if nodes.has(edge.a) != nodes.has(edge.b) { edge.weight } else { 0.0 })
+  var total = 0.0
+  for at, edge in edges {
+    invariant identical(total, cuts.crossing_weights(edges[..at], side).sum())
+      and not identical(total, -0.0)
+
+    prove identical(
+      cuts.crossing_weights(edges[..at + 1], side),
+      cuts.crossing_weights(edges[..at], side)
+        + if edge.crosses(side) { [edge.weight] } else { [] },
+    )
+    total += if nodes.has(edge.a) != nodes.has(edge.b) { edge.weight } else { 0.0 }
+  }
+
+  total
 }
 
 // Holds the lottery, and returns the indexes of the edges that won.

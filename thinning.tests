@@ -171,6 +171,7 @@ test "each trial cut reports its real weights and error" (sample: Sample, seed: 
     expect is_close(cut.thinned, exact_cut(thinned.edges, cut.side))
     expect cut.error
       == if cut.original > 0.0 { (cut.thinned - cut.original) / cut.original } else { 0.0 }
+    expect cut.original.is_finite() and cut.thinned.is_finite() and cut.error.is_finite()
     expect cut.error.abs() <= thinned.worst_error()
   }
 
