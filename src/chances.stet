@@ -30,6 +30,8 @@ pub fn allot(shares: [F64], is_required: [Bool], budget: Size) -> List<Int> {
   require shares.size == is_required.size, shares.size <= max_size
   require smallest_budget(is_required) <= budget <= shares.size
 
+  claim never panics
+  claim terminates
   claim result.size == shares.size and result.sum() == budget * certain
   claim every count in result { 1 <= count <= certain }
   claim every index, count in result {
@@ -52,8 +54,16 @@ pub fn allot(shares: [F64], is_required: [Bool], budget: Size) -> List<Int> {
 
 // Returns the rate at which the edges that aren't required would take `spare` more tickets.
 fn tickets_per_share(shares: [F64], is_required: [Bool], spare: Int) -> F64 {
+  proved require shares.size == is_required.size,
+    shares.size <= max_size,
+    0 <= spare <= max_size * certain
+
+  claim never panics
+
   var open = List<F64>()
   for index, share in shares {
+    invariant open.size <= index
+
     if not is_required[index] { open.push(max(share, least_share)) }
   }
 
@@ -72,7 +82,7 @@ fn tickets_per_share(shares: [F64], is_required: [Bool], spare: Int) -> F64 {
 
 // Gives each edge in turn the tickets that it wants, as far as it has room and any are left.
 fn hand_out(edit tickets: [Int], edit left: Int, wanted: fn(Size) -> Int) {
-  proved require left >= 0, every count in tickets { count <= certain }
+  proved require left >= 0, every count in tickets { 0 <= count <= certain }
   proved require every index in 0..tickets.size { wanted(index) >= 0 }
 
   claim left >= 0 and tickets.sum() + left == (old tickets).sum() + old left

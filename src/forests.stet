@@ -2,7 +2,7 @@
 
 import graph { UnionFind }
 import random
-import ./graphs { Graph, degree_offsets }
+import ./graphs { Graph, degree_offsets, max_size }
 
 // Returns the indexes of the edges, heaviest first.
 //
@@ -10,6 +10,8 @@ import ./graphs { Graph, degree_offsets }
 // forest would be a star that uses up all of one node's edges, so that node would seem hard to
 // reach.
 pub fn heaviest_first(graph: Graph) -> List<Size> {
+  claim never panics
+  claim terminates
   claim lists_every_edge(result, graph)
 
   var order = List<Size>.filled_by(graph.edges.size, index => index), rng = random.new(0)
@@ -27,6 +29,8 @@ pub fn descending(number: F64) -> Int { -Int(number.abs().bits()) }
 pub fn first_forest(graph: Graph, order: [Size]) -> List<Bool> {
   proved require lists_every_edge(order, graph)
 
+  claim never panics
+  claim terminates
   claim result.size == graph.edges.size
   claim result.count(flag => flag) <= max(graph.node_count - 1, 0)
   claim result.count(flag => flag) == graph.node_count - graph.component_count()
@@ -84,8 +88,17 @@ pub fn first_forest(graph: Graph, order: [Size]) -> List<Bool> {
 // its ends yet. Forest 1 is the one that `first_forest` finds, which is kept apart so that the
 // components don't depend on this search.
 pub fn peel(graph: Graph, order: [Size]) -> List<Size> {
+  proved require lists_every_edge(order, graph)
+
+  claim never panics
+  claim terminates
+  claim result.size == graph.edges.size
+
   var numbers = List<Size>.filled(graph.edges.size, 0), forests = Forests.new(graph)
-  for index in order {
+  for at, index in order {
+    invariant forests.depths.size == graph.node_count
+      and every depth in forests.depths { depth <= at }
+
     edge = graph.edges[index]
     if edge.a != edge.b { numbers[index] = forests.add(edge.a, edge.b) + 1 }
   }
@@ -101,8 +114,12 @@ type Forests {
   first_slots: List<Size>,  // A node's slot in the forest at some depth is this plus that depth.
   depths: List<Size>,       // How many forests each node is in so far.
 }
+  claim @first_slots.size == @depths.size + 1
+    and every slot in @first_slots { slot <= 2 * max_size }
 
 fn Forests.new(graph: Graph) -> Forests {
+  claim result.depths.size == graph.node_count and every depth in result.depths { depth == 0 }
+
   Forests {
     trees: UnionFind.new(),
     first_slots: degree_offsets(graph.node_count, graph.edges),
@@ -112,10 +129,20 @@ fn Forests.new(graph: Graph) -> Forests {
 
 // Adds an edge to the first forest that doesn't connect a and b, and returns that forest's depth.
 fn Forests.add(edit self, a: Size, b: Size) -> Size {
+  proved require a < @depths.size, b < @depths.size, @depths[a] <= max_size
+
+  claim never panics
+  claim terminates
+  claim result <= (old @depths)[a] and @depths.size == old @depths.size
+  claim every node, depth in @depths { depth <= max((old @depths)[node], result + 1) }
+
   // The answer is from low to high. It's usually high or just below, so the search starts there,
   // with steps that double until they reach the middle.
   var low = 0, high = min(@depths[a], @depths[b]), step = 1
   while low < high {
+    invariant 0 <= low <= high <= @depths[a] and 0 <= step <= max_size and (step >= 1 or high == 0)
+    decreases high - low
+
     depth = max(high - step, (low + high) / 2)
     if @connects(depth, a, b) { low = depth + 1 } else { high = depth }
     step = min(2 * step, high)
@@ -132,7 +159,8 @@ fn Forests.connects(edit self, depth: Size, a: Size, b: Size) -> Bool {
 }
 
 pub spec fn lists_every_edge(order: [Size], graph: Graph) -> Bool {
-  (every index in order { index < graph.edges.size })
+  order.size == graph.edges.size
+    and (every index in order { index < graph.edges.size })
     and every index in 0..graph.edges.size { order.has(index) }
 }
 
