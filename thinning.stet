@@ -51,6 +51,8 @@ BudgetTooSmall is Shown {
 // Keeps `budget` of the graph's edges, or all of them if there are fewer. A budget of one edge for
 // each node is always enough.
 pub fn thin(graph: Graph, budget: Int, edit rng: Rng) -> Thinned fails BudgetTooSmall {
+  claim never panics
+  claim terminates
   claim succeeds == (budget >= least_budget_for(graph))
   claim if fails BudgetTooSmall { needed } { needed == least_budget_for(graph) }
   claim if budget >= min(graph.node_count, graph.edges.size) { succeeds }
@@ -78,6 +80,8 @@ pub fn thin(graph: Graph, budget: Int, edit rng: Rng) -> Thinned fails BudgetToo
 type Odds { is_required: List<Bool>, tickets: List<Int>, groups: List<Size>, clusters: Clusters }
 
 fn Odds.new(graph: Graph, budget: Int) -> Odds fails BudgetTooSmall {
+  claim never panics
+  claim terminates
   claim succeeds == (budget >= least_budget_for(graph))
   claim if fails BudgetTooSmall { needed } { needed == least_budget_for(graph) }
   claim if budget >= min(graph.node_count, graph.edges.size) { succeeds }
@@ -86,6 +90,7 @@ fn Odds.new(graph: Graph, budget: Int) -> Odds fails BudgetTooSmall {
       and result.tickets.size == graph.edges.size
       and result.groups.size == graph.edges.size
       and result.clusters.node_count() == graph.node_count
+      and (every group in result.groups { group < 2 * graph.node_count })
       and result.tickets.sum() == min(budget, graph.edges.size) * certain
       and (every index, count in result.tickets {
         1 <= count <= certain and (count == certain or not result.is_required[index])

@@ -11,15 +11,29 @@ import ./graphs { Graph }
 
 // A union-find that remembers its merges. The smaller cluster always goes under the larger one and
 // paths are never shortened, so a tree is at most log2(nodes) deep.
-pub type Clusters { nodes: List<Node> }
+pub type Clusters { nodes: List<Node>, roots: ProofOnly<List<Size>> }
   // Each step toward a root is by a later merge, so no path has a cycle.
   claim every node in @nodes {
     if node.merge is some(merge) {
       merge.parent < @nodes.size and merge.time < @nodes[merge.parent].merge_time()
     }
   }
+  // `roots` has the root of each node's tree, and the trees' sizes add up to all of the nodes.
+  claim @roots.size == @nodes.size and every at, node in @nodes {
+    @roots[at] == if node.merge is some(merge) { @roots[merge.parent] } else { at }
+  }
+  claim @nodes.sum(node => node.size_as_root()) == @nodes.size
 
 pub spec fn Clusters.node_count(self) -> Int { @nodes.size }
+
+// Whether these clusters have the graph's nodes, and the ends of each edge are in the same tree.
+pub spec fn Clusters.cover(self, graph: Graph) -> Bool {
+  @nodes.size == graph.node_count and every edge in graph.edges { @roots[edge.a] == @roots[edge.b] }
+}
+
+spec fn Node.size_as_root(self) -> Int {
+  if @merge is none { @cluster_size } else { 0 }
+}
 
 // The merge is the one that put this node's cluster under another, and is none for a root.
 type Node { cluster_size: Size = 1, merge: Merge? = none }
@@ -30,26 +44,48 @@ type Merge { parent: Size, time: Size, strength: F64 }
 pub data Rating { share: F64, group: Size }
 
 pub fn Clusters.new(graph: Graph, forest_numbers: [Size]) -> Clusters {
-  claim result.node_count() == graph.node_count
+  proved require forest_numbers.size == graph.edges.size
+
+  claim never panics
+  claim terminates
+  claim result.cover(graph)
 
   var links = List.filled_by(graph.edges.size, index => {
     edge = graph.edges[index]
     (F64(forest_numbers[index]) * edge.weight, u32(edge.a), u32(edge.b))
   })
 
+  spec unsorted = links
+  prove every index, edge in graph.edges { links[index].1 == edge.a and links[index].2 == edge.b }
   links.sort_by_int(((strength, _, _)) => descending(strength))
-  var clusters = Clusters { nodes: List.filled(graph.node_count, Node {}) }
+  prove every link in links { link.1 < graph.node_count and link.2 < graph.node_count }
+  var clusters = Clusters {
+    nodes: List.filled(graph.node_count, Node {}),
+    roots: proof_only(range_list(0, graph.node_count)),
+  }
+
   for time, (strength, a, b) in links {
     invariant clusters.nodes.size == graph.node_count and clusters.is_older_than(time)
+    invariant every link in links[..time] { clusters.roots[link.1] == clusters.roots[link.2] }
 
     clusters.merge(a, b, time, strength)
   }
 
+  prove every link in unsorted { clusters.roots[link.1] == clusters.roots[link.2] }
   clusters
 }
 
 fn Clusters.merge(edit self, a: Size, b: Size, time: Size, strength: F64) {
-  proved require @is_older_than(time)
+  proved require a < @nodes.size, b < @nodes.size, @is_older_than(time)
+
+  claim never panics
+  claim terminates
+  claim @roots[a] == @roots[b]
+  claim every x in 0..@nodes.size {
+    every y in 0..@nodes.size {
+      if (old @roots)[x] == (old @roots)[y] { @roots[x] == @roots[y] }
+    }
+  }
 
   claim @nodes.size == old @nodes.size and @is_older_than(time + 1)
 
@@ -57,7 +93,9 @@ fn Clusters.merge(edit self, a: Size, b: Size, time: Size, strength: F64) {
   if child == parent { return }
   if @nodes[child].cluster_size > @nodes[parent].cluster_size { swap(edit child, edit parent) }
   @nodes[child].merge = Merge { parent, time, strength }
+  prove @nodes[parent].cluster_size <= @nodes.sum(node => node.size_as_root())
   @nodes[parent].cluster_size += @nodes[child].cluster_size
+  @roots = proof_only(@roots.map(root => if root == child { parent } else { root }))
 }
 
 spec fn Clusters.is_older_than(self, time: Int) -> Bool {
@@ -67,29 +105,53 @@ spec fn Clusters.is_older_than(self, time: Int) -> Bool {
 }
 
 fn Clusters.root(self, node: Size) -> Size {
-  claim result < @nodes.size and @nodes[result].merge is none
+  proved require node < @nodes.size
+
+  claim never panics
+  claim terminates
+  claim result < @nodes.size and @nodes[result].merge is none and result == @roots[node]
 
   var at = node
-  while @nodes[at].merge is some(merge) { at = merge.parent }
+  while @nodes[at].merge is some(merge) {
+    invariant at < @nodes.size and @roots[at] == @roots[node]
+    decreases @time_left(at)
+
+    at = merge.parent
+  }
+
   at
 }
 
 // Returns the node whose merge first brought the two ends of an edge together, and its strength.
 fn Clusters.junction(self, a: Size, b: Size) -> (Size, F64) {
+  proved require a < @nodes.size, b < @nodes.size, a != b, @roots[a] == @roots[b]
+
+  claim never panics
+  claim terminates
+  claim result.0 < @nodes.size
+
   var earlier = a, later = b
   loop {
+    invariant earlier < @nodes.size and later < @nodes.size
+    invariant earlier != later and @roots[earlier] == @roots[later]
+    decreases @time_left(earlier) + @time_left(later)
+
     if @nodes[earlier].merge_time() > @nodes[later].merge_time() { swap(edit earlier, edit later) }
-    merge = @nodes[earlier].merge else panic("an edge's ends are in the same tree")
+    merge = @nodes[earlier].merge else never
     if merge.parent == later { return (earlier, merge.strength) }
     earlier = merge.parent
   }
 }
+
+spec fn Clusters.time_left(self, node: Size) -> Int { Int.max_value() - @nodes[node].merge_time() }
 
 fn Node.merge_time(self) -> Int { @merge?.time else Int.max_value() }
 
 // Returns the nodes of the smaller cluster in each merge, unless it's a single node. A node is in
 // at most log2(nodes) of them.
 pub fn Clusters.smaller_sides(self) -> List<List<Int>> {
+  claim never panics
+  claim terminates
   claim every side in result { is_side(side, @node_count()) }
 
   var sides = List.filled(@nodes.size, List<Int>())
@@ -98,6 +160,8 @@ pub fn Clusters.smaller_sides(self) -> List<List<Int>> {
 
     var at = node
     while @nodes[at].merge is some(merge) {
+      invariant at < @nodes.size
+      decreases @time_left(at)
       invariant every other, side in sides {
         is_side(
           side,
@@ -116,6 +180,13 @@ pub fn Clusters.smaller_sides(self) -> List<List<Int>> {
 
 // Rates each edge of the graph that these clusters were made from.
 pub fn Clusters.rate(self, graph: Graph) -> List<Rating> {
+  proved require @cover(graph)
+
+  claim never panics
+  claim terminates
+  claim result.size == graph.edges.size
+    and every rating in result { rating.group < 2 * graph.node_count }
+
   var node_weights = List.filled(graph.node_count, 0.0)
   for edge in graph.edges {
     node_weights[edge.a] += edge.weight
