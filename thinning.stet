@@ -6,6 +6,8 @@
 
 pub module
 
+must not panic
+
 import random { Rng }
 import ./src/chances { allot, certain, chance_of, smallest_budget }
 import ./src/clusters { Clusters }

@@ -28,7 +28,7 @@ pub fn smallest_budget(is_required: [Bool]) -> Size {
 // in proportion to its share, until it's certain too.
 pub fn allot(shares: [F64], is_required: [Bool], budget: Size) -> List<Int> {
   require shares.size == is_required.size, shares.size <= max_size
-  require smallest_budget(is_required) <= budget <= shares.size
+  proved require smallest_budget(is_required) <= budget <= shares.size
 
   claim never panics
   claim terminates

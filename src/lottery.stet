@@ -9,12 +9,14 @@ part fairness
 
 import random { Rng }
 
+pub type Limit = Int where it >= 1
+
 // Where the rolls come from. `below(n)` returns a random number from 0 to n - 1. The package only
 // uses an Rng, and the tests have dice that go through every roll.
-pub trait Dice { below(edit self, limit: Int) -> Int }
+pub trait Dice { below(edit self, limit: Limit) -> Int }
 
 Rng is Dice {
-  fn below(edit self, limit: Int) -> Int {
+  fn below(edit self, limit: Limit) -> Int {
     claim identical((result, self), next_below(old self, limit))
 
     @below(limit)
@@ -44,6 +46,8 @@ pub fn draw<D: Dice + Copy>(edit tickets: [Int], whole: Int, groups: [Size], edi
 }
 
 fn Round.group_of(self, groups: [Size], index: Size) -> Size {
+  require index < groups.size
+
   if self == :groups { groups[index] } else { 0 }
 }
 

@@ -18,7 +18,7 @@ data Outcome { tickets: List<Int>, one_in: Int }
 type LoadedDice { rolls: List<Int>, limits: List<Int> = [] }
 
 LoadedDice is Dice {
-  fn below(edit self, limit: Int) -> Int {
+  fn below(edit self, limit: Limit) -> Int {
     @limits.push(limit)
     @rolls.get(@limits.size - 1) else 0
   }
