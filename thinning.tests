@@ -97,6 +97,16 @@ test "two clusters keep as many edges between them as they can expect, rounded u
   }
 }
 
+test "a duel for the last place is decided by one roll, over all 2^32 tickets" {
+  // The heavy edge is the forest, and the other two have half of the tickets each.
+  graph = Graph.new(2, [2.0, 1.0, 1.0].map(weight => Edge { a: 0, b: 1, weight }))
+  for seed in 0..1000 {
+    var rng = random.new(seed)
+    winner = if rng.below(1 << 32) < 1 << 31 { 1 } else { 2 }
+    expect thin_with(u64(seed), graph, 2).sources == [0, winner]
+  }
+}
+
 test "over many draws, each edge averages its original weight" {
   var edges = clique(0, 6) + [Edge { a: 2, b: 2, weight: 1.0 }]
   for index, edit edge in edges { edge.weight += F64(index % 4) }
