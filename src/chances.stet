@@ -62,8 +62,6 @@ fn tickets_per_share(shares: [F64], is_required: [Bool], spare: Int) -> F64 {
 
   var open = List<F64>()
   for index, share in shares {
-    invariant open.size <= index
-
     if not is_required[index] { open.push(max(share, least_share)) }
   }
 

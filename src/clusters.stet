@@ -55,23 +55,18 @@ pub fn Clusters.new(graph: Graph, forest_numbers: [Size]) -> Clusters {
     (F64(forest_numbers[index]) * edge.weight, u32(edge.a), u32(edge.b))
   })
 
-  spec unsorted = links
-  prove every index, edge in graph.edges { links[index].1 == edge.a and links[index].2 == edge.b }
   links.sort_by_int(((strength, _, _)) => descending(strength))
-  prove every link in links { link.1 < graph.node_count and link.2 < graph.node_count }
   var clusters = Clusters {
     nodes: List.filled(graph.node_count, Node {}),
     roots: proof_only(range_list(0, graph.node_count)),
   }
 
   for time, (strength, a, b) in links {
-    invariant clusters.nodes.size == graph.node_count and clusters.is_older_than(time)
     invariant every link in links[..time] { clusters.roots[link.1] == clusters.roots[link.2] }
 
     clusters.merge(a, b, time, strength)
   }
 
-  prove every link in unsorted { clusters.roots[link.1] == clusters.roots[link.2] }
   clusters
 }
 
@@ -93,7 +88,6 @@ fn Clusters.merge(edit self, a: Size, b: Size, time: Size, strength: F64) {
   if child == parent { return }
   if @nodes[child].cluster_size > @nodes[parent].cluster_size { swap(edit child, edit parent) }
   @nodes[child].merge = Merge { parent, time, strength }
-  prove @nodes[parent].cluster_size <= @nodes.sum(node => node.size_as_root())
   @nodes[parent].cluster_size += @nodes[child].cluster_size
   @roots = proof_only(@roots.map(root => if root == child { parent } else { root }))
 }
@@ -113,7 +107,6 @@ fn Clusters.root(self, node: Size) -> Size {
 
   var at = node
   while @nodes[at].merge is some(merge) {
-    invariant at < @nodes.size and @roots[at] == @roots[node]
     decreases @time_left(at)
 
     at = merge.parent
@@ -132,7 +125,6 @@ fn Clusters.junction(self, a: Size, b: Size) -> (Size, F64) {
 
   var earlier = a, later = b
   loop {
-    invariant earlier < @nodes.size and later < @nodes.size
     invariant earlier != later and @roots[earlier] == @roots[later]
     decreases @time_left(earlier) + @time_left(later)
 
@@ -156,11 +148,8 @@ pub fn Clusters.smaller_sides(self) -> List<List<Int>> {
 
   var sides = List.filled(@nodes.size, List<Int>())
   for node in 0..@nodes.size {
-    invariant every side in sides { is_side(side, node) }
-
     var at = node
     while @nodes[at].merge is some(merge) {
-      invariant at < @nodes.size
       decreases @time_left(at)
       invariant every other, side in sides {
         is_side(

@@ -29,10 +29,6 @@ proof fn has_room(edges: [Edge], at: Int, node: Int) {
 
   claim neighbors_of(edges[..at], node).size + seen_from(edges[at], node).size
     <= neighbors_of(edges, node).size
-
-  prove every end in at + 1..edges.size + 1 {
-    neighbors_of(edges[..at + 1], node).size <= neighbors_of(edges[..end], node).size
-  }
 }
 
 spec fn weights_outside(neighbors: [Neighbor], side: [Int]) -> [F64] {
@@ -81,7 +77,6 @@ proof fn nodes_have_the_cut(edges: [Edge], side: [Int], node_count: Int) {
   }
 
   prove is_permutation(weights, crossing_weights(edges, side))
-  permutation_size(weights, crossing_weights(edges, side))
 }
 
 // How many edges of this weight cross the cut at one of these nodes.
@@ -106,7 +101,6 @@ proof fn first_nodes_have(edges: [Edge], side: [Int], node_count: Int, count: In
 
   if count > 0 {
     first_nodes_have(edges, side, node_count, count - 1, weight)
-    prove side[..count] == side[..count - 1] + [side[count - 1]]
     next_node_has(edges, side, side[..count - 1], side[count - 1], weight)
   }
 }

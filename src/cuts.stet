@@ -83,22 +83,12 @@ pub fn try_cuts(
 
   var scales = Scales(graph, kept), cuts = List<TrialCut>()
   for node in 0..graph.node_count {
-    invariant scales.is_for(graph.node_count, graph.edges, kept)
-    invariant every cut in cuts {
-      is_side(cut.side, graph.node_count) and cut.is_true_of(graph.edges, kept)
-    }
-
     invariant cuts.size == node and every at, cut in cuts { cut.kind == :node and cut.side == [at] }
 
     cuts.push(scales.compare(:node, [node]))
   }
 
   for side in take clusters {
-    invariant scales.is_for(graph.node_count, graph.edges, kept)
-    invariant every cut in cuts {
-      is_side(cut.side, graph.node_count) and cut.is_true_of(graph.edges, kept)
-    }
-
     invariant cuts.size >= graph.node_count and every at, cut in cuts {
       if at < graph.node_count {
         cut.kind == :node and cut.side == [at]
@@ -112,11 +102,6 @@ pub fn try_cuts(
 
   spec before = cuts
   for count in 0..random_half_count {
-    invariant scales.is_for(graph.node_count, graph.edges, kept)
-    invariant every cut in cuts {
-      is_side(cut.side, graph.node_count) and cut.is_true_of(graph.edges, kept)
-    }
-
     invariant cuts.size == before.size + count and every at, cut in cuts {
       if at < before.size {
         identical(cut, before[at])
@@ -178,11 +163,7 @@ fn Scales.compare(edit self, kind: CutKind, take side: List<Int>) -> TrialCut {
   claim result.kind == kind and result.side == old side
   claim result.is_true_of(@original.edges, @thinned.edges)
 
-  for at, node in side {
-    invariant every other, flag in @is_inside { flag == side[..at].has(other) }
-
-    @is_inside[node] = true
-  }
+  for node in side { @is_inside[node] = true }
 
   original = @original.weight_leaving(side, @is_inside)
   thinned = @thinned.weight_leaving(side, @is_inside)

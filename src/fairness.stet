@@ -186,8 +186,6 @@ proof fn rest_is_fair(tickets: [Int], whole: Int, groups: [Size], turn: Int, ent
     }
 
     turn_is_fair(tickets, whole, rival, edge, entrant)
-    prove total_prize(tickets, whole, groups, turn, entrant, roll_count)
-      == roll_count * tickets[entrant]
   } else {
     rest_is_fair(tickets, whole, groups, turn + 1, entrant)
   }

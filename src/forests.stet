@@ -60,7 +60,6 @@ pub fn first_forest(graph: Graph, order: [Size]) -> List<Bool> {
       was_root[node] == (trees.smallest_in_set(node) != node)
     }
 
-    invariant every side: List<Int> { not graph.is_cut_off(side) or splits_no_tree(trees, side) }
     invariant every index_, flag in is_in_forest {
       if flag {
         trees.smallest_in_set(graph.edges[index_].a) == trees.smallest_in_set(graph.edges[index_].b)
@@ -199,11 +198,6 @@ proof fn roots_are_components(graph: Graph, trees: UnionFind, was_root: [Bool]) 
 
       side_starts_component(graph, tree, node)
     }
-  }
-
-  prove every count in 0..graph.node_count + 1 {
-    was_root[..count].count(flag => flag)
-      == count - range_list(0, count).count(node => graph.starts_component(node))
   }
 }
 
