@@ -1,4 +1,4 @@
-// Why adding up each node's neighbors gives the weight of a cut.
+// Why the lists of neighbors fit, and why adding them up gives the weight of a cut.
 
 part of cuts
 

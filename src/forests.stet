@@ -41,7 +41,7 @@ pub fn first_forest(graph: Graph, order: [Size]) -> List<Bool> {
   var is_in_forest = List.filled(graph.edges.size, false), trees = UnionFind.new()
 
   // Each edge of the forest stops one node from being a root, and that's never node 0. So the
-  // forest has fewer edges than the graph has nodes.
+  // forest has fewer edges than the graph has nodes, by the number of roots that are left.
   spec var was_root = List.filled(graph.node_count, false)
   for at, index in order {
     invariant every done in order[..at] {
@@ -60,9 +60,9 @@ pub fn first_forest(graph: Graph, order: [Size]) -> List<Bool> {
       was_root[node] == (trees.smallest_in_set(node) != node)
     }
 
-    invariant every index_, flag in is_in_forest {
-      if flag {
-        trees.smallest_in_set(graph.edges[index_].a) == trees.smallest_in_set(graph.edges[index_].b)
+    invariant every member, edge in graph.edges {
+      if is_in_forest[member] {
+        trees.smallest_in_set(edge.a) == trees.smallest_in_set(edge.b)
       }
     }
 
