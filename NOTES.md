@@ -19,6 +19,7 @@
 - A chance is a multiple of 2^-32, so a weight that would be 3 may come out as 3.000000001.
 - An edge of weight 0 still connects its ends. Unless it's in the first forest, it has almost no chance until the edges that weigh something are all certain.
 - A loop crosses no cut, but it counts toward the budget. Its chance goes by its share of the weight at its node.
+- Two clusters keep as many of the edges between them as those edges' chances add up to, rounded up or down.
 - Where two clusters meet, the trial cut goes around the one with fewer nodes.
 - A trial cut that weighs nothing has an error of 0, and a graph with fewer than two nodes has no trial cuts.
 - A refused call takes no random numbers.

@@ -53,16 +53,25 @@ demo/main.stet thins the traffic of three towns, and compares that with dropping
 A million edges take about 0.3 s, and ten million take 4 to 8 s and 0.8 GB, as measured by bench/main.stet. Each node costs memory too, even if it has no edges.
 
 ## What's proved
-For every graph, budget and seed, if `thin` returns a result:
-- It has exactly the original's connected components.
+For every graph, budget and seed, `thin` ends without a panic, unless memory runs out. It refuses exactly the budgets below nodes − components + 1, or below the number of edges if that's smaller, and `needed` is that number. A refused call takes no random numbers. Otherwise:
+- The result has exactly the original's connected components.
 - Each of its edges is a different one of the original's, with its weight divided by its reported chance. No edge's reported chance is 0.
+- Each edge's reported chance is exactly its chance of being kept, over all the rolls that the draw could have had. So its expected weight is its original weight, apart from the rounding of that division.
 - An edge whose loss would split the graph has a chance of 1, and is there at its original weight.
 - It has exactly as many edges as the budget, or as the original if that's fewer.
+- Each trial cut's two weights are the sums of the edges that cross it in the two graphs, each taken once, and its error is worked out from those. With two or more nodes, the trial cuts include each node and 16 halves.
 
-It's also proved that a budget of one edge for each node is never refused, and that `Graph.new` accepts just the graphs described above.
+It's also proved that `cut_weight` adds up just the edges that cross its cut, that `worst_error` is the largest of the errors' sizes if none is NaN, that `Graph.new` accepts just the graphs described above, and that none of these panics.
+
+### Where the proofs stop
+- **The chances suppose that each roll of `Rng.below` is fair, and independent of the others.** A seeded generator only imitates that. src/fairness.stet describes the draw as a tree of duels twice, once to follow a generator's rolls and once to average over all of them. The real draw is proved equal to the first. That the two describe the same tree is for a reader to check.
+- **Floats round.** A trial cut's weights are proved to be sums in some order, so their last digits may differ from `cut_weight`'s. No bound on rounding is proved, and a weight below 1e-308 has so few digits that dividing it can be noticeably off.
+- **Stet's libraries are taken at their word,** including one claim of its sort that nothing proves.
+
+`stet add` notes three loops that may not end, since it doesn't use the claims. They're in src/clusters.stet, and are proved to end. Apart from the checks of its input, the package relies on no check at run time.
 
 ## What's only tested
-- **That each edge's expected weight is its original weight,** up to the rounding of one division. The draw is a series of duels between two edges, and each duel is proved fair. That a whole draw keeps each edge as often as its chance says is tested over every possible roll on small cases, and by averaging thousands of results.
-- The forests, shares and chances, and the weights and errors of the trial cuts, which are compared with slow, plain versions.
-- That `needed` is the smallest budget that can work.
-- That `thin` ends without a panic. Its indexes and sums are checked as it runs.
+- **That cuts stay close.** The proofs would allow any chances that are above 0, keep a spanning forest and add up to the budget. The forests, shares and chances are compared with slow, plain versions (src/plain.tests), both alone and through `thin`. Two clusters have to keep the number of edges between them that they can expect, rounded up or down. On one graph of uneven cliques, the errors are held to limits, and compared with an even coin's.
+- Which clusters are tried as cuts, against a plain version, and that each half of the nodes is equally likely, by counting thousands of them on small graphs.
+- That the weights and errors are finite, and that the sums are close to the exact ones.
+- Speed and size. test/large.sh thins graphs of a million edges, and the limit of 2^30 has never been run.
