@@ -85,6 +85,13 @@ test "the chances are the plain version's" (sample: Sample, seed: u64, extra: u8
   }
 }
 
+test "a thin connection at the end of a long list of edges is still certain" {
+  crowd = List.filled(500_000, Edge { a: 0, b: 1, weight: 1.0 })
+  links = List.filled(3, Edge { a: 1, b: 2, weight: 1.0 })
+  thinned = thin_with(1, Graph.new(3, crowd + links), 417_500)
+  expect thinned.chances[crowd.size..] == [1.0, 1.0, 1.0]
+}
+
 test "two clusters keep as many edges between them as they can expect, rounded up or down" (
   seed: u64,
   extra: u8,
