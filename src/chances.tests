@@ -41,3 +41,31 @@ test "what rounding leaves over is spread out" {
   tickets = allot(List.filled(30_000, 0.1), List.filled(30_000, false), 7)
   expect tickets.all(count => (count - 7 * certain / 30_000) is 0..=1)
 }
+
+type CrowdSize = Int where 50_000 <= it <= 100_000
+type Parts = Int where 1 <= it <= 3
+
+test "in a crowd of edges, each gets its exact part of the budget, wherever it's listed" (
+  crowd_size: CrowdSize,
+  pattern: [Parts; 3],
+) {
+  parts = List.filled_by(crowd_size, index => Int(pattern[index % 3]))
+  part_count = parts.sum()
+
+  // The first and last edges have shares so large that they should be certain.
+  shares = [0.5] + parts.map(count => F64(count) / F64(part_count)) + [0.5]
+
+  // A slightly wrong rate shows most where a part is just below or above a whole number of tickets.
+  places = List
+    .filled_by(crowd_size / 4, index => crowd_size / 16 + index)
+    .sorted_by(count => (count * certain - crowd_size) % part_count)
+
+  for count in [places[0], places[places.size - 1]] {
+    tickets = allot(shares, List.filled(shares.size, false), count + 2)
+    expect tickets[0] == certain and tickets[crowd_size + 1] == certain
+    for index, held in tickets[1..=crowd_size] {
+      rounded_down = 1 + (count * certain - crowd_size) * parts[index] / part_count
+      expect (held - rounded_down).abs() <= 1
+    }
+  }
+}
