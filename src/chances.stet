@@ -3,6 +3,7 @@
 // Chances are whole numbers of tickets, so that they add up to the budget exactly, and so that a
 // draw can honor them exactly.
 
+import math { ExactSum }
 import ./graphs { max_size }
 
 // The tickets of an edge that's sure to be kept.
@@ -68,11 +69,15 @@ fn tickets_per_share(shares: [F64], is_required: [Bool], spare: Int) -> F64 {
   // Each pass supposes that the larger shares are certain, and the rest aren't. A wrong guess
   // overstates what's taken and so understates the rate, which makes the highest rate the true one.
   open.sort_by_int(share => Int(share.bits()))
-  var rate = 0.0, total_share = 0.0
+
+  // The total has to be exact. An error in the rate is repeated for every edge, and the first or
+  // last few edges would be left to make up for all of it.
+  var rate = 0.0, total_share = ExactSum.new()
   for index, share in open {
-    total_share += share
+    total_share.add(share)
     larger_count = open.size - index - 1
-    rate = max(rate, F64(spare - larger_count * (certain - 1)) / total_share)
+    for_the_rest = spare - larger_count * (certain - 1)
+    if for_the_rest > 0 { rate = max(rate, F64(for_the_rest) / total_share.value()) }
   }
 
   rate
