@@ -42,6 +42,8 @@ fn main() {
 
 No size of error is promised, and a cut that wasn't tried may be further off. Errors shrink roughly with the square root of the budget, and single nodes usually have the largest. If they're too large, raise the budget. Don't draw again until they look good, since choosing among draws changes the expected weights.
 
+Single nodes can be further off than if edges were dropped evenly. That happens when the budget is barely more than an edge for each node, and when weights are alike but follow the nodes, as in traffic that's the product of two similar places' sizes (see NOTES.md).
+
 demo/main.stet thins the traffic of three towns, and compares that with dropping edges evenly. Run it with `stet run demo/main.stet`.
 
 ## How it works
@@ -50,7 +52,7 @@ demo/main.stet thins the traffic of three towns, and compares that with dropping
 3. The rest of the budget becomes chances in proportion to those shares, up to 1 (src/chances.stet).
 4. Pivotal sampling picks exactly that many edges with exactly those chances (src/lottery.stet), and each one's weight is divided by its chance.
 
-A million edges take about 0.3 s, and ten million take 4 to 8 s and 0.8 GB, as measured by bench/main.stet. Each node costs memory too, even if it has no edges.
+A million edges take about 0.3 s, and ten million take 4 to 8 s and 0.8 GB, as measured by bench/main.stet. Each node costs about 170 bytes too, even if it has no edges, so number the nodes without large gaps.
 
 ## What's proved
 For every graph, budget and seed, `thin` ends without a panic, unless memory runs out. It refuses exactly the budgets below nodes − components + 1, or below the number of edges if that's smaller, and `needed` is that number. A refused call takes no random numbers. Otherwise:
@@ -64,14 +66,14 @@ For every graph, budget and seed, `thin` ends without a panic, unless memory run
 It's also proved that `cut_weight` adds up just the edges that cross its cut, that `worst_error` is the largest of the errors' sizes if none is NaN, that `Graph.new` accepts just the graphs described above, and that none of these panics.
 
 ### Where the proofs stop
-- **The chances suppose that each roll of `Rng.below` is fair, and independent of the others.** A seeded generator only imitates that. src/fairness.stet describes the draw as a tree of duels twice, once to follow a generator's rolls and once to average over all of them. The real draw is proved equal to the first. That the two describe the same tree is for a reader to check.
+- **The chances suppose that each roll of `Rng.below` is fair, and independent of the others.** A seeded generator only imitates that. src/fairness.stet describes the draw as a tree of duels twice, once to follow a generator's rolls and once to average over all of them. The real draw is proved equal to the first. That the two describe the same tree is for a reader to check, though a test also puts small draws through every possible roll.
 - **Floats round.** A trial cut's weights are proved to be sums in some order, so their last digits may differ from `cut_weight`'s. No bound on rounding is proved, and a weight below 1e-308 has so few digits that dividing it can be noticeably off.
-- **Stet's libraries are taken at their word,** including one claim of its sort that nothing proves.
+- **Stet's libraries are taken at their word,** including one claim about sorting that nothing proves.
 
 `stet add` notes three loops that may not end, since it doesn't use the claims. They're in src/clusters.stet, and are proved to end. Apart from the checks of its input, the package relies on no check at run time.
 
 ## What's only tested
-- **That cuts stay close.** The proofs would allow any chances that are above 0, keep a spanning forest and add up to the budget. The forests, shares and chances are compared with slow, plain versions (src/plain.tests), both alone and through `thin`. Two clusters have to keep the number of edges between them that they can expect, rounded up or down. On one graph of uneven cliques, the errors are held to limits, and compared with an even coin's.
+- **That cuts stay close.** The proofs would allow any chances that are above 0, keep a spanning forest and add up to the budget. The forests, shares and chances are compared with slow, plain versions (src/plain.tests), both alone and through `thin`. With up to 100,000 edges, the chances are also compared with exact fractions. Two clusters have to keep the number of edges between them that they can expect, rounded up or down. On one graph of uneven cliques, the errors are held to limits, and compared with an even coin's.
 - Which clusters are tried as cuts, against a plain version, and that each half of the nodes is equally likely, by counting thousands of them on small graphs.
 - That the weights and errors are finite, and that the sums are close to the exact ones.
 - Speed and size. test/large.sh thins graphs of a million edges, and the limit of 2^30 has never been run.
