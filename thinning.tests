@@ -177,6 +177,45 @@ fn error_by_coin(graph: Graph, budget: Int, side: [Int]) -> F64 {
   (odds_against * exact_cut(squares, side)).sqrt() / exact_cut(graph.edges, side)
 }
 
+const place_count = 400
+const traffic_budget = 8000
+
+// An edge between each two places, a < b, in order of a and then b.
+fn traffic(weight: fn(Int, Int) -> F64) -> List<Edge> {
+  clique(0, place_count).map(edge => Edge { ..edge, weight: weight(edge.a, edge.b) })
+}
+
+fn traffic_by_size(size: fn(F64) -> F64) -> List<Edge> {
+  traffic((a, b) => size(F64(a)) * size(F64(b)))
+}
+
+// The mean size of the errors on the single-node trial cuts, over seeds 1 to 20.
+fn mean_node_error(graph: Graph) -> F64 {
+  errors = List.filled_by(20, at => {
+    cuts = thin_with(u64(at + 1), graph, traffic_budget).trial_cuts.filter(cut => cut.kind == :node)
+    cuts.sum(cut => cut.error.abs()) / F64(cuts.size)
+  })
+
+  errors.sum() / F64(errors.size)
+}
+
+// The most edges that any node can expect to keep.
+fn most_expected_edges(graph: Graph, budget: Int) -> F64 {
+  var totals = List.filled(graph.node_count, 0.0)
+  for index, chance in thin_with(0, graph, budget).chances {
+    totals[graph.edges[index].a] += chance
+    totals[graph.edges[index].b] += chance
+  }
+
+  totals.max() else 0.0
+}
+
+test "traffic between places of similar sizes doesn't waste the budget on the largest" {
+  graph = Graph.new(place_count, traffic_by_size(place => 1.0 + place / 400.0))
+  expect mean_node_error(graph) <= 0.095
+  expect most_expected_edges(graph, traffic_budget) <= 80.0
+}
+
 fn is_close(actual: F64, expected: F64) -> Bool { (actual - expected).abs() <= 1e-14 * expected }
 
 test "each trial cut reports its real weights and error" (sample: Sample, seed: u64, extra: u8) {
