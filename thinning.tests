@@ -210,10 +210,93 @@ fn most_expected_edges(graph: Graph, budget: Int) -> F64 {
   totals.max() else 0.0
 }
 
-test "traffic between places of similar sizes doesn't waste the budget on the largest" {
-  graph = Graph.new(place_count, traffic_by_size(place => 1.0 + place / 400.0))
+fn expect_even_thinning(edges: [Edge]) {
+  graph = Graph.new(place_count, edges)
   expect mean_node_error(graph) <= 0.095
   expect most_expected_edges(graph, traffic_budget) <= 80.0
+}
+
+test "traffic between places of similar sizes doesn't waste the budget on the largest" {
+  expect_even_thinning(traffic_by_size(place => 1.0 + place / 400.0))
+}
+
+test "similar sizes are thinned as evenly in other units" {
+  edges = traffic_by_size(place => 1.0 + place / 400.0)
+  expect_even_thinning(edges.map(edge => Edge { ..edge, weight: 3.0 * edge.weight }))
+  expect_even_thinning(traffic_by_size(place => 1000.0 + 2.5 * place))
+}
+
+test "sizes that differ by a thousandth are thinned evenly, even on both sides of 1" {
+  middle = each(0.0, 200.0)
+  expect_even_thinning(traffic_by_size(place => 1.0 + (place - middle) / 400_000.0))
+}
+
+test "sizes from 1 to 10 keep a typical place within 7.5%" {
+  edges = traffic_by_size(place => 1.0 + 9.0 * place / 400.0)
+  expect mean_node_error(Graph.new(place_count, edges)) <= 0.075
+}
+
+test "traffic of other shapes keeps a typical place within its limit" {
+  (edges, limit) = each(
+    (traffic((_, _) => 1.0), 0.095),
+    (traffic((a, b) => 1.0 / F64(b - a)), 0.062),
+    (traffic_by_size(place => 1.0 / (1.0 + place)), 0.044),
+  )
+
+  expect mean_node_error(Graph.new(place_count, edges)) <= limit
+}
+
+test "places with few edges keep them all, beside traffic that's much alike" {
+  links = [Edge { a: 400, b: 0, weight: 0.001 }]
+    + List.filled_by(3, place => Edge { a: 401, b: place, weight: 1.5 })
+  graph = Graph.new(402, traffic_by_size(place => 1.0 + place / 400.0) + links)
+  thinned = thin_with(1, graph, traffic_budget)
+  expect thinned.chances.last_items(4) == [1.0, 1.0, 1.0, 1.0]
+  expect thinned.edges.last_items(4) == links
+  expect thin_with(1, graph, 401) fails BudgetTooSmall { needed: 402 }
+}
+
+// Ways for a weight to follow its nodes, given their ranks from 0 to 1.
+type Trend = by_both | by_larger | by_smaller | by_one_hub
+
+table rank_of_edge(trend: Trend, a: F64, b: F64) -> F64 {
+  :by_both    | _ | _ => (a + b) / 2.0
+  :by_larger  | _ | _ => max(a, b)
+  :by_smaller | _ | _ => min(a, b)
+  :by_one_hub | _ | _ => if max(a, b) == 1.0 { 1.0 } else { 0.0 }
+}
+
+test "edges within 1% of each other give no node twice its part, whatever their unit" (
+  trend: Trend,
+  seed: u64,
+) {
+  var rng = random.new(seed), ranks = List.filled_by(120, node => F64(node) / 119.0)
+  rng.shuffle(edit ranks)
+  spread = 0.01 * (1e-6).pow(rng.float())
+  unit = (10.0).pow(-315.0 + 600.0 * rng.float())
+  crowd = clique(0, 120).map(edge => {
+    rank = rank_of_edge(trend, ranks[edge.a], ranks[edge.b])
+    Edge { ..edge, weight: unit * (1.0 + spread * rank) }
+  })
+
+  // One heavier edge mustn't divide the others, even if only some of them are over half of it.
+  middle = unit * (1.0 + spread * rng.float())
+  for weight in [0.0, middle * (1.0 + 3.0 * rng.float()), middle * 1.5, middle * 2.0] {
+    graph = Graph.new(120, crowd + [Edge { a: 0, b: 1, weight }])
+    expect most_expected_edges(graph, 1200) <= 2.0 * 20.0
+  }
+}
+
+test "an edge that's twice as heavy as its rivals is certain, however small they are" {
+  (light, heavy) = each((1.0, 2.0), (1.5, 3.0), (5e-324, 1e-323), (0.0, 5e-324))
+  weights = List.filled(50, light) + [heavy]
+  graph = Graph.new(2, weights.map(weight => Edge { a: 0, b: 1, weight }))
+  expect thin_with(1, graph, 2).chances[50] == 1.0
+}
+
+test "the smallest weights are accepted and thinned" {
+  graph = Graph.new(2, List.filled(5, Edge { a: 0, b: 1, weight: 5e-324 }))
+  expect thin_with(1, graph, 4).edges.size == 4
 }
 
 fn is_close(actual: F64, expected: F64) -> Bool { (actual - expected).abs() <= 1e-14 * expected }
