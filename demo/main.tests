@@ -7,7 +7,7 @@ test "thinning keeps the ferry that dropping evenly loses" {
   expect stdout.out.utf8_lossy() == """
     Kept 3000 of 14856 edges.
     The ferry's chance was 100%, and the first street's was 19%.
-    The worst error on 370 trial cuts is 49%.
+    The worst error on 391 trial cuts is 50%.
 
     Traffic out of  original   thinned    evenly
     town 1              10.0      10.0       9.9

@@ -1,9 +1,10 @@
 // Judges how replaceable each edge is, by how strongly the graph connects its ends.
 //
-// An edge of weight w in forest k has a path between its ends in each of the first k forests, made
-// of edges that weigh at least w. So any cut between those ends weighs at least k * w, which is the
-// edge's strength. A cut that separates the ends of a path separates the ends of one of its edges,
-// so merging nodes along the strongest edges first gives such a bound for every pair of nodes.
+// An edge of weight w in forest k has a strength of k * w. It has a path between its ends in each
+// of the first k forests, made of edges that are heavier than it or are its ties, and so weigh at
+// least w / 2. So any cut between those ends weighs at least half of its strength. A cut that
+// separates the ends of a path separates the ends of one of its edges, so merging nodes along the
+// strongest edges first gives such a bound for every pair of nodes.
 
 import ./cuts { is_side }
 import ./forests { descending }
@@ -39,8 +40,8 @@ spec fn Node.size_as_root(self) -> Int {
 type Node { cluster_size: Size = 1, merge: Merge? = none }
 type Merge { parent: Size, time: Size, strength: F64 }
 
-// The share, from 0 to 1, is the most that the edge can be of any cut that it crosses. Edges in the
-// same group run between the same two clusters, or are loops at the same node.
+// The share is from 0 to 1, and the edge is at most twice that of any cut that it crosses. Edges in
+// the same group run between the same two clusters, or are loops at the same node.
 pub data Rating { share: F64, group: Size }
 
 pub fn Clusters.new(graph: Graph, forest_numbers: [Size]) -> Clusters {

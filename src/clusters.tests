@@ -6,15 +6,22 @@ import ./samples { Sample, all_sides, clique, exact_cut, graph_of, lumpy_graph }
 fn clusters_of(graph: Graph) -> Clusters { Clusters(graph, peel(graph, heaviest_first(graph))) }
 fn ratings_of(graph: Graph) -> List<Rating> { clusters_of(graph).rate(graph) }
 
-test "no edge is more of a cut than its share says" (sample: Sample) {
+// The largest ratio below 2 between two weights, which is 1 unless some are nearly equal.
+fn widest_tie(edges: [Edge]) -> F64 {
+  ratios = edges.flat_map(first => edges.map(second => first.weight / second.weight))
+  ratios.filter(ratio => 1.0 < ratio < 2.0).max() else 1.0
+}
+
+test "no edge is more of a cut than its share says, but for how much ties differ" (sample: Sample) {
   graph = graph_of(sample)
+  slack = widest_tie(graph.edges)
   ratings = ratings_of(graph)
   expect ratings.all(rating => 0.0 <= rating.share <= 1.0)
   for side in all_sides() {
     whole = exact_cut(graph.edges, side)
     for index, edge in graph.edges {
       if side.has(edge.a) != side.has(edge.b) and edge.weight > 0.0 {
-        expect edge.weight / whole <= ratings[index].share
+        expect edge.weight / (slack * whole) <= ratings[index].share
       }
     }
   }

@@ -1,23 +1,73 @@
-// Spanning forests, built from the heaviest edge down.
+// Spanning forests, built from the heaviest edges down.
 
 import graph { UnionFind }
-import random
-import ./graphs { Graph, degree_offsets, max_size }
+import random { Rng }
+import ./graphs { Edge, Graph, degree_offsets, max_size }
 
-// Returns the indexes of the edges, heaviest first.
+// An edge is always a tie of the heaviest one left if their ratio is below the first of these, and
+// never from the second on.
+const sure_tie_ratio = 1.5
+const no_tie_ratio = 2.0
+
+// Returns the indexes of the edges, heaviest first, with nearly equal weights counted as ties.
 //
-// Ties are scrambled, in the same way each time. In the order that edges are usually listed, each
-// forest would be a star that uses up all of one node's edges, so that node would seem hard to
-// reach.
+// Ties are scrambled, in the same way each time. In the order that edges are usually listed, or by
+// weights that follow the nodes, each forest would be a star that uses up all of one node's edges,
+// so that node would seem hard to reach.
 pub fn heaviest_first(graph: Graph) -> List<Size> {
   claim never panics
   claim terminates
   claim lists_every_edge(result, graph)
 
-  var order = List<Size>.filled_by(graph.edges.size, index => index), rng = random.new(0)
-  rng.shuffle(edit order)
+  var order = List<Size>.filled_by(graph.edges.size, index => index)
   order.sort_by_int(index => descending(graph.edges[index].weight))
+
+  spec sorted = order
+  var start = 0, rng = random.new(0)
+  while start < order.size {
+    invariant 0 <= start <= order.size and is_permutation(order, sorted)
+    decreases order.size - start
+
+    end = start + gather_ties(graph, edit order[start..], edit rng)
+    rng.shuffle(edit order[start..end])
+    start = end
+  }
+
   order
+}
+
+// Takes edges that are sorted by weight, moves the first one's ties to the front, and returns how
+// many are there. The rest stay sorted.
+//
+// Between the two ratios, fewer and fewer edges are ties. A sharp limit could fall among nearly
+// equal weights, and put one node's edges ahead of all the others.
+fn gather_ties(graph: Graph, edit order: [Size], edit rng: Rng) -> Size {
+  proved require order.size > 0, every index in order { index < graph.edges.size }
+
+  claim never panics
+  claim terminates
+  claim 1 <= result <= order.size and is_permutation(order, old order)
+
+  heaviest = graph.edges[order[0]]
+  sure_count =
+    order.partition_point(index => is_within(sure_tie_ratio, heaviest, graph.edges[index]))
+  var count = order.partition_point(index => is_within(no_tie_ratio, heaviest, graph.edges[index]))
+  for at in reverse sure_count..count {
+    invariant at <= count <= order.size and is_permutation(order, old order)
+
+    ratio = sure_tie_ratio + (no_tie_ratio - sure_tie_ratio) * rng.float()
+    if not is_within(ratio, heaviest, graph.edges[order[at]]) {
+      count -= 1
+      order.swap(at, count)
+    }
+  }
+
+  count
+}
+
+// The first test is for weights of 0, which are ties only of each other.
+fn is_within(ratio: F64, heavier: Edge, lighter: Edge) -> Bool {
+  lighter.weight == heavier.weight or lighter.weight * ratio > heavier.weight
 }
 
 // A sort key that puts larger numbers first. It's for numbers that aren't negative, whose bits are

@@ -2,11 +2,33 @@ import ./graphs { Edge }
 import ./plain { peel_plainly, plain_forest_numbers }
 import ./samples { Sample, clique, graph_of }
 
-test "every edge is listed once, heaviest first" (sample: Sample) {
-  graph = graph_of(sample)
+fn expect_heaviest_first(graph: Graph) {
   order = heaviest_first(graph)
-  expect order.sorted() == List<Size>.filled_by(sample.size, index => index)
-  expect order.map(index => -graph.edges[index].weight).is_sorted()
+  expect order.sorted() == List<Size>.filled_by(graph.edges.size, index => index)
+
+  var lightest = F64.infinity()
+  for weight in order.map(index => graph.edges[index].weight) {
+    expect weight == 0.0 or weight < 2.0 * lightest
+    lightest = min(lightest, weight)
+  }
+}
+
+test "every edge is listed once, and before any of half its weight or less" (sample: Sample) {
+  expect_heaviest_first(graph_of(sample))
+}
+
+test "a chain of nearly equal weights never ties one with its double" (multiples: List<u8>) {
+  for unit in [5e-324, 1e-310, 0.1, 1.0, 1e286] {
+    edges = multiples.map(multiple => Edge { a: 0, b: 1, weight: F64(multiple % 32) * unit })
+    expect_heaviest_first(Graph.new(2, edges))
+  }
+}
+
+test "weights that are over two thirds of the heaviest are all its ties" {
+  unit = each(5e-324, 0.01, 1.0, 1e286)
+  edges = List.filled_by(30, at => Edge { a: 0, b: 1, weight: F64(90 - at) * unit })
+  equals = List.filled(30, edges[0])
+  expect heaviest_first(Graph.new(2, edges)) == heaviest_first(Graph.new(2, equals))
 }
 
 test "the first forest leaves out the lightest edge of a cycle" {

@@ -4,12 +4,27 @@ import math
 import random
 import ./graphs { Edge, Graph, max_weight }
 
-// With so few nodes and weights, generated graphs have loops, repeated edges, ties and bridges.
+// With so few nodes and weights, generated graphs have loops, repeated edges, bridges, and weights
+// that are equal or nearly so.
 pub const sample_nodes = 6
-const sample_weights: List<F64> = [1.0, 1.0, 1.0, 2.0, 0.3, 1000.0, 0.0, -0.0, 5e-324, max_weight]
+
+const sample_weights: List<F64> = [
+  1.0,
+  1.0,
+  1.0,
+  2.0,
+  0.3,
+  1000.0,
+  0.0,
+  -0.0,
+  5e-324,
+  max_weight,
+  1.001,
+  1.9,
+]
 
 pub type SampleNode = Int where 0 <= it < sample_nodes
-pub type SampleWeight = Int where 0 <= it < 10
+pub type SampleWeight = Int where 0 <= it < 12
 pub type Sample = List<(SampleNode, SampleNode, SampleWeight)> where it.size <= 30
 
 pub fn graph_of(sample: Sample) -> Graph {
