@@ -18,6 +18,7 @@ pub fn heaviest_first(graph: Graph) -> List<Size> {
   claim never panics
   claim terminates
   claim lists_every_edge(result, graph)
+  claim none_is_outweighed(graph, result, result.size)
 
   var order = List<Size>.filled_by(graph.edges.size, index => index)
   order.sort_by_int(index => descending(graph.edges[index].weight))
@@ -26,6 +27,7 @@ pub fn heaviest_first(graph: Graph) -> List<Size> {
   var start = 0, rng = random.new(0)
   while start < order.size {
     invariant 0 <= start <= order.size and is_permutation(order, sorted)
+    invariant is_sorted_by_weight(graph, order[start..]) and none_is_outweighed(graph, order, start)
     decreases order.size - start
 
     end = start + gather_ties(graph, edit order[start..], edit rng)
@@ -43,17 +45,32 @@ pub fn heaviest_first(graph: Graph) -> List<Size> {
 // equal weights, and put one node's edges ahead of all the others.
 fn gather_ties(graph: Graph, edit order: [Size], edit rng: Rng) -> Size {
   proved require order.size > 0, every index in order { index < graph.edges.size }
+  proved require is_sorted_by_weight(graph, order)
 
   claim never panics
   claim terminates
   claim 1 <= result <= order.size and is_permutation(order, old order)
+  claim is_sorted_by_weight(graph, order[result..])
+  claim every tie in order[..result] {
+    every other in order { not outweighs(graph.edges[other], graph.edges[tie]) }
+  }
 
   heaviest = graph.edges[order[0]]
   sure_count =
     order.partition_point(index => is_within(sure_tie_ratio, heaviest, graph.edges[index]))
   var count = order.partition_point(index => is_within(no_tie_ratio, heaviest, graph.edges[index]))
+  spec lightest = graph.edges[order[count - 1]]
   for at in reverse sure_count..count {
     invariant at <= count <= order.size and is_permutation(order, old order)
+    invariant every earlier in 0..at { order[earlier] == (old order)[earlier] }
+    invariant is_sorted_by_weight(graph, order[count..])
+    invariant every earlier in 0..at {
+      every later in count..order.size {
+        graph.edges[order[earlier]].weight >= graph.edges[order[later]].weight
+      }
+    }
+
+    invariant every tie in order[..count] { graph.edges[tie].weight >= lightest.weight }
 
     ratio = sure_tie_ratio + (no_tie_ratio - sure_tie_ratio) * rng.float()
     if not is_within(ratio, heaviest, graph.edges[order[at]]) {
@@ -62,6 +79,8 @@ fn gather_ties(graph: Graph, edit order: [Size], edit rng: Rng) -> Size {
     }
   }
 
+  prove every other in order { graph.edges[other].weight <= heaviest.weight }
+  proof ties_are_close(graph, order, count, heaviest, lightest)
   count
 }
 
@@ -211,6 +230,42 @@ pub spec fn lists_every_edge(order: [Size], graph: Graph) -> Bool {
   order.size == graph.edges.size
     and (every index in order { index < graph.edges.size })
     and every index in 0..graph.edges.size { order.has(index) }
+}
+
+spec fn is_sorted_by_weight(graph: Graph, order: [Size]) -> Bool {
+  every later in 0..order.size {
+    every earlier in 0..later {
+      graph.edges[order[earlier]].weight >= graph.edges[order[later]].weight
+    }
+  }
+}
+
+// Whether each of the first `count` edges comes after all those that outweigh it.
+spec fn none_is_outweighed(graph: Graph, order: [Size], count: Int) -> Bool {
+  every at in 0..count {
+    every later in order[at..] { not outweighs(graph.edges[later], graph.edges[order[at]]) }
+  }
+}
+
+// Whether one edge is too heavy to be the other's tie. Any weight above 0 outweighs 0.
+spec fn outweighs(edge: Edge, other: Edge) -> Bool {
+  edge.weight > other.weight and edge.weight >= 2.0 * other.weight
+}
+
+proof fn ties_are_close(graph: Graph, order: [Size], count: Size, heaviest: Edge, lightest: Edge) {
+  require count <= order.size, heaviest.has_valid_weight(), lightest.has_valid_weight()
+  require is_within(no_tie_ratio, heaviest, lightest)
+  require every index in order {
+    index < graph.edges.size and graph.edges[index].weight <= heaviest.weight
+  }
+
+  require every tie in order[..count] { graph.edges[tie].weight >= lightest.weight }
+
+  claim every tie in order[..count] {
+    every other in order { not outweighs(graph.edges[other], graph.edges[tie]) }
+  }
+
+  prove not outweighs(heaviest, lightest)
 }
 
 pub spec fn forest_crosses(graph: Graph, is_in_forest: [Bool], side: [Int]) -> Bool {
