@@ -125,6 +125,7 @@ pub fn first_forest(graph: Graph, order: [Size]) -> List<Bool> {
       0 <= trees.smallest_in_set(node) <= node and not was_root[trees.smallest_in_set(node)]
     }
 
+    // This says what `was_root` means.
     invariant every node in 0..graph.node_count {
       was_root[node] == (trees.smallest_in_set(node) != node)
     }
