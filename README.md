@@ -22,7 +22,7 @@ fn main() {
   Console.print("{thinned.edges.size} of {graph.edges.size} edges")  // 400 of 1226 edges
   Console.print("{thinned.chances[0]}")  // 1, since that edge has no alternative
   Console.print("{cut_weight(thinned.edges, [50])}")  // 0.5, as in the original
-  Console.print("worst error: {thinned.worst_error().to_fixed(2)}")  // worst error: 0.41
+  Console.print("worst error: {thinned.worst_error().to_fixed(2)}")  // worst error: 0.63
 }
 ```
 
@@ -42,13 +42,13 @@ fn main() {
 
 No size of error is promised, and a cut that wasn't tried may be further off. Errors shrink roughly with the square root of the budget, and single nodes usually have the largest. If they're too large, raise the budget. Don't draw again until they look good, since choosing among draws changes the expected weights.
 
-Single nodes can be further off than if edges were dropped evenly. That happens when the budget is barely more than an edge for each node, and when weights are alike but follow the nodes, as in traffic that's the product of two similar places' sizes (see NOTES.md).
+Single nodes can be further off than if edges were dropped evenly, when the budget is barely more than an edge for each node.
 
 demo/main.stet thins the traffic of three towns, and compares that with dropping edges evenly. Run it with `stet run demo/main.stet`.
 
 ## How it works
-1. It peels off spanning forests, heaviest edges first, until no edge is left (src/forests.stet). The first forest is always kept.
-2. An edge of weight w in forest k shows that any cut between its ends weighs at least k × w. Chaining those bounds gives the largest share that each edge can have of a cut (src/clusters.stet).
+1. It peels off spanning forests, heaviest edges first, until no edge is left (src/forests.stet). Nearly equal weights count as ties, whatever their unit, so the first forest may not be the very heaviest. It's always kept.
+2. An edge of weight w in forest k has a strength of k × w, and any cut between its ends weighs at least half of that, since its ties may be lighter than it is. Chaining those strengths gives each edge a share, and no edge is more than twice its share of any cut (src/clusters.stet).
 3. The rest of the budget becomes chances in proportion to those shares, up to 1 (src/chances.stet).
 4. Pivotal sampling picks exactly that many edges with exactly those chances (src/lottery.stet), and each one's weight is divided by its chance.
 
@@ -63,7 +63,7 @@ For every graph, budget and seed, `thin` ends without a panic, unless memory run
 - It has exactly as many edges as the budget, or as the original if that's fewer.
 - Each trial cut's two weights are the sums of the edges that cross it in the two graphs, each taken once, and its error is worked out from those. With two or more nodes, the trial cuts include each node and 16 halves.
 
-It's also proved that `cut_weight` adds up just the edges that cross its cut, that `worst_error` is the largest of the errors' sizes if none is NaN, that `Graph.new` accepts just the graphs described above, and that none of these panics.
+It's also proved that `cut_weight` adds up just the edges that cross its cut, that `worst_error` is the largest of the errors' sizes if none is NaN, that `Graph.new` accepts just the graphs described above, and that none of these panics. In the order that the forests are peeled in, each edge comes before every lighter one of half its weight or less.
 
 ### Where the proofs stop
 - **The chances suppose that each roll of `Rng.below` is fair, and independent of the others.** A seeded generator only imitates that. src/fairness.stet describes the draw as a tree of duels twice, once to follow a generator's rolls and once to average over all of them. The real draw is proved equal to the first. That the two describe the same tree is for a reader to check, though a test also puts small draws through every possible roll.
@@ -73,7 +73,9 @@ It's also proved that `cut_weight` adds up just the edges that cross its cut, th
 `stet add` notes three loops that may not end, since it doesn't use the claims. They're in src/clusters.stet, and are proved to end. Apart from the checks of its input, the package relies on no check at run time.
 
 ## What's only tested
-- **That cuts stay close.** The proofs would allow any chances that are above 0, keep a spanning forest and add up to the budget. The forests, shares and chances are compared with slow, plain versions (src/plain.tests), both alone and through `thin`. With up to 100,000 edges, the chances are also compared with exact fractions. Two clusters have to keep the number of edges between them that they can expect, rounded up or down. On one graph of uneven cliques, the errors are held to limits, and compared with an even coin's.
+- **That cuts stay close.** The proofs would allow any chances that are above 0, keep a spanning forest and add up to the budget. The forests, shares and chances are compared with slow, plain versions (src/plain.tests), both alone and through `thin`. With up to 100,000 edges, the chances are also compared with exact fractions. Two clusters have to keep the number of edges between them that they can expect, rounded up or down. On one graph of uneven cliques, the errors are held to limits, and compared with an even coin's. They're also held to limits on several shapes of traffic among 400 places.
+- That nearly equal weights count as ties. The proofs would allow a strict order. On generated graphs whose weights are within 1% of each other, no node may expect over twice the average number of edges.
+- That no edge is more than twice its share of a cut, on every cut of small graphs.
 - Which clusters are tried as cuts, against a plain version, and that each half of the nodes is equally likely, by counting thousands of them on small graphs.
 - That the weights and errors are finite, and that the sums are close to the exact ones.
 - Speed and size. test/large.sh thins graphs of a million edges, and the limit of 2^30 has never been run.
