@@ -4,12 +4,14 @@
 None.
 
 ## Rules that must always hold
+Rules 1 to 6 hold of both draws, the ordinary one and the steady one.
 1. Nodes that were connected are still connected, whatever the random numbers.
 2. I get no edge that I didn't supply, and none twice.
 3. An edge whose loss would split my graph is always kept, at its original weight.
 4. Every edge's expected weight is its original weight: it's kept as often as its reported chance says, that chance is never 0, and its weight is then divided by that chance.
 5. I never get more edges than my budget.
 6. The errors that I'm shown are the real errors of the graph that I got.
+7. Whatever the random numbers, the steady draw leaves no node further off than I was promised, even by the rounding in the error that I'm shown.
 
 ## Other rules that a user would notice
 - The budget is a limit, and it's used in full: the result has exactly that many edges, or all of them if the graph has fewer.
@@ -27,3 +29,9 @@ None.
 - Where two clusters meet, the trial cut goes around the one with fewer nodes.
 - A trial cut that weighs nothing has an error of 0, and a graph with fewer than two nodes has no trial cuts.
 - A refused call takes no random numbers.
+- The steady draw gives each edge exactly the ordinary draw's chance, and all the rules above hold of it too. It differs only in which edges are kept together. Nothing is rescaled afterward, and no draw is thrown away.
+- A promise is about the cut around one node, so loops don't count. It's finite and never negative, and needn't be the smallest that's true.
+- A node is promised exactly 0 if each of its edges is certain, weighs nothing or is a loop, or if it has none. Any other node is promised more than 0.
+- The promises take no random numbers, and refuse the same budgets as the draws, in the same way.
+- The budget for a tolerance is one that the draws accept, at which no promise is over the tolerance, and with one edge fewer that isn't so. It's never more than the number of edges.
+- A tolerance of 0 is allowed, and so is -0. An infinite one gives the smallest budget that's accepted. One that's negative or not a number is refused.
