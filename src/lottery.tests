@@ -1,4 +1,5 @@
 import random
+import ./dice { LoadedDice }
 
 // With so few tickets, every sequence of rolls can be tried.
 const few = 4
@@ -13,16 +14,6 @@ fn completed(counts: Counts) -> List<Int> {
 }
 
 data Outcome { tickets: List<Int>, one_in: Int }
-
-// Gives these rolls and then 0s, and notes each limit that it's asked for.
-type LoadedDice { rolls: List<Int>, limits: List<Int> = [] }
-
-LoadedDice is Dice {
-  fn below(edit self, limit: Limit) -> Int {
-    @limits.push(limit)
-    @rolls.get(@limits.size - 1) else 0
-  }
-}
 
 // Every way that a draw can end once it has begun with these rolls.
 fn outcomes(start: [Int], groups: [Size], rolls: [Int]) -> List<Outcome> {
