@@ -9,11 +9,13 @@ pub module
 must not panic
 
 import random { Rng }
-import ./src/chances { allot, certain, chance_of, smallest_budget }
+import ./src/chances { allot, certain, chance_of, smallest_budget, ticket_bits }
 import ./src/clusters { Clusters }
 import ./src/cuts
 import ./src/forests { first_forest, forest_crosses, heaviest_first, peel }
 import ./src/graphs
+import ./src/halving
+import ./src/lines { Lines }
 import ./src/lottery
 
 pub type Edge = graphs.Edge
@@ -68,13 +70,30 @@ pub fn thin(graph: Graph, budget: Int, edit rng: Rng) -> Thinned fails BudgetToo
   claim if fails { identical(rng, old rng) }
 
   odds = Odds(graph, budget)
+  var drawn = copy odds.tickets
+  lottery.draw(edit drawn, certain, odds.groups, edit rng)
+  thinned = keep(graph, odds, winners(drawn, certain), edit rng)
+  proof draw_was_fair(odds, old rng, thinned)
+  thinned
+}
+
+// Like `thin`, and with the same chances, but chooses the edges together so that each node keeps
+// very nearly its own weight.
+pub fn thin_steadily(graph: Graph, budget: Int, edit rng: Rng) -> Thinned fails BudgetTooSmall {
+  odds = Odds(graph, budget)
+  seating = Lines(graph, odds.clusters, odds.groups).seating(graph, odds.tickets)
+  var drawn = copy odds.tickets
+  halving.draw(edit drawn, ticket_bits, seating, edit rng)
+  keep(graph, odds, winners(drawn, 1), edit rng)
+}
+
+// Makes the smaller graph from the edges that won a draw, and tries cuts on it.
+fn keep(graph: Graph, odds: Odds, take sources: List<Size>, edit rng: Rng) -> Thinned {
   chances = odds.tickets.map(count => chance_of(count))
-  sources = winners(odds.tickets, odds.groups, edit rng)
   edges = sources.map(index => scaled_up(graph.edges[index], chances[index]))
   trial_cuts = cuts.try_cuts(graph, edges, odds.clusters.smaller_sides(), edit rng)
   thinned = Thinned { edges, sources, chances, trial_cuts }
   proof forest_is_enough(graph, odds.is_required, thinned)
-  proof draw_was_fair(odds, old rng, thinned)
   thinned
 }
 
@@ -137,30 +156,22 @@ pub fn cut_weight(edges: [Edge], side: [Int]) -> F64 {
   total
 }
 
-// Holds the lottery, and returns the indexes of the edges that won.
-fn winners(tickets: [Int], groups: [Size], edit rng: Rng) -> List<Size> {
-  proved require groups.size == tickets.size, tickets.sum() % certain == 0
-  proved require every count in tickets { 0 <= count <= certain }
+// Returns the indexes of the edges that a draw has left with the prize.
+fn winners(take drawn: List<Int>, prize: Int) -> List<Size> {
+  proved require prize > 0, every count in drawn { count == 0 or count == prize }
 
-  claim result.size * certain == tickets.sum()
-  claim every index in result { index < tickets.size }
+  claim result.size * prize == (old drawn).sum()
+  claim every index in result { index < (old drawn).size }
   claim every at in 1..result.size { result[at - 1] < result[at] }
-  claim every index, count in tickets {
-    if count == certain { result.has(index) }
-  }
+  claim every index, count in old drawn { result.has(index) == (count == prize) }
 
-  spec outcome = lottery.outcome(tickets, certain, groups, 0, old rng)
-  claim outcome.size == tickets.size
-    and every index, count in outcome { result.has(index) == (count == certain) }
-
-  var drawn = copy tickets, indexes = List<Size>()
-  lottery.draw(edit drawn, certain, groups, edit rng)
+  var indexes = List<Size>()
   for index, count in drawn {
-    invariant indexes.size * certain == drawn[..index].sum()
+    invariant indexes.size * prize == drawn[..index].sum()
     invariant every earlier in indexes { earlier < index }
-    invariant every at in 0..index { indexes.has(at) == (drawn[at] == certain) }
+    invariant every at in 0..index { indexes.has(at) == (drawn[at] == prize) }
 
-    if count == certain { indexes.push(index) }
+    if count == prize { indexes.push(index) }
   }
 
   indexes

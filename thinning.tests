@@ -1,4 +1,4 @@
-import random
+import random { Rng }
 import ./src/plain { plain_chances, plain_forest_numbers, plain_meetings, plain_shares }
 import ./src/samples { Sample, clique, components, connects, exact_cut, graph_of, lumpy_graph }
 
@@ -7,15 +7,30 @@ fn thin_with(seed: u64, graph: Graph, budget: Int) -> Thinned {
   thin(graph, budget, edit rng)
 }
 
+type Draw = ordinary | steady
+
+fn Draw.run(self, graph: Graph, budget: Int, edit rng: Rng) -> Thinned {
+  match self {
+    :ordinary => thin(graph, budget, edit rng)
+    :steady => thin_steadily(graph, budget, edit rng)
+  }
+}
+
+fn Draw.seeded(self, seed: u64, graph: Graph, budget: Int) -> Thinned {
+  var rng = random.new(seed)
+  @run(graph, budget, edit rng)
+}
+
 fn least_budget(graph: Graph) -> Int {
   forest_size = graph.node_count - Set.of(components(graph.node_count, graph.edges)).size
   if forest_size == graph.edges.size { forest_size } else { forest_size + 1 }
 }
 
 test "every budget that's accepted keeps the spec's promises" (sample: Sample, seed: u64) {
+  draw = each(Draw.all)
   graph = graph_of(sample)
   for budget in least_budget(graph)..=graph.edges.size + 1 {
-    thinned = thin_with(seed, graph, budget)
+    thinned = draw.seeded(seed, graph, budget)
     expect components(graph.node_count, thinned.edges) == components(graph.node_count, graph.edges)
 
     expect thinned.edges.size == min(budget, graph.edges.size)
@@ -38,35 +53,41 @@ test "every budget that's accepted keeps the spec's promises" (sample: Sample, s
 }
 
 test "a budget that's too small is refused, with the one that's needed" (sample: Sample) {
+  draw = each(Draw.all)
   graph = graph_of(sample)
   least = least_budget(graph)
   for budget in [least - 1, -1, Int.min_value()] {
-    expect thin_with(0, graph, budget) fails BudgetTooSmall { needed } and needed == least
+    expect draw.seeded(0, graph, budget) fails BudgetTooSmall { needed } and needed == least
   }
 }
 
 test "a refused call takes no random numbers" (sample: Sample, seed: u64) {
+  draw = each(Draw.all)
   graph = graph_of(sample)
   var rng = random.new(seed), untouched = random.new(seed)
-  expect thin(graph, least_budget(graph) - 1, edit rng) fails BudgetTooSmall { .. }
+  expect draw.run(graph, least_budget(graph) - 1, edit rng) fails BudgetTooSmall { .. }
   expect rng.next() == untouched.next()
 }
 
 expect "{BudgetTooSmall { needed: 7 }}" == "this graph needs a budget of at least 7 edges"
 
 test "a budget that covers every edge changes nothing" (sample: Sample) {
+  draw = each(Draw.all)
   graph = graph_of(sample)
-  expect thin_with(0, graph, Int.max_value()).edges == graph.edges
+  expect draw.seeded(0, graph, Int.max_value()).edges == graph.edges
 }
 
-test "a graph with no nodes stays empty" { expect thin_with(0, Graph.new(0, []), 0).edges == [] }
+test "a graph with no nodes stays empty" {
+  expect each(Draw.all).seeded(0, Graph.new(0, []), 0).edges == []
+}
 
 test "the seed decides which edges are kept, but not their chances" {
+  draw = each(Draw.all)
   graph = Graph.new(12, clique(0, 12))
-  first = thin_with(1, graph, 30)
-  expect thin_with(1, graph, 30) == first
-  expect thin_with(2, graph, 30).sources != first.sources
-  expect thin_with(2, graph, 30).chances == first.chances
+  first = draw.seeded(1, graph, 30)
+  expect draw.seeded(1, graph, 30) == first
+  expect draw.seeded(2, graph, 30).sources != first.sources
+  expect draw.seeded(2, graph, 30).chances == first.chances
 }
 
 test "the chances are the plain version's" (sample: Sample, seed: u64, extra: u8) {
@@ -96,8 +117,9 @@ test "two clusters keep as many edges between them as they can expect, rounded u
   seed: u64,
   extra: u8,
 ) {
+  draw = each(Draw.all)
   graph = lumpy_graph(seed)
-  thinned = thin_with(seed, graph, 16 + Int(extra) % 40)
+  thinned = draw.seeded(seed, graph, 16 + Int(extra) % 40)
   for meeting in plain_meetings(graph, heaviest_first(graph)) {
     kept = meeting.edges.count(index => thinned.sources.has(index))
     expect (F64(kept) - meeting.edges.sum(index => thinned.chances[index])).abs() < 1.0
@@ -115,6 +137,7 @@ test "a duel for the last place is decided by one roll, over all 2^32 tickets" {
 }
 
 test "over many draws, each edge averages its original weight" {
+  draw = each(Draw.all)
   var edges = clique(0, 6) + [Edge { a: 2, b: 2, weight: 1.0 }]
   for index, edit edge in edges { edge.weight += F64(index % 4) }
   graph = Graph.new(6, edges)
@@ -122,20 +145,21 @@ test "over many draws, each edge averages its original weight" {
   runs = 4000
   var totals = List.filled(edges.size, 0.0), rng = random.new(1)
   for _ in 0..runs {
-    thinned = thin(graph, 9, edit rng)
+    thinned = draw.run(graph, 9, edit rng)
     for at, kept in thinned.edges { totals[thinned.sources[at]] += kept.weight }
   }
 
-  for index, chance in thin(graph, 9, edit rng).chances {
+  for index, chance in draw.run(graph, 9, edit rng).chances {
     standard_error = ((1.0 - chance) / chance / F64(runs)).sqrt()
     expect (totals[index] / F64(runs) / edges[index].weight - 1.0).abs() <= 4.0 * standard_error
   }
 }
 
 test "a thin connection between two cliques stays close to its weight" {
+  draw = each(Draw.all)
   links = List.filled_by(6, node => Edge { a: node, b: 40 + node, weight: 1.0 })
   graph = Graph.new(80, clique(0, 40) + clique(40, 80) + links)
-  thinned = thin_with(each(1, 2, 3, 4, 5), graph, 400)
+  thinned = draw.seeded(each(1, 2, 3, 4, 5), graph, 400)
 
   // Keeping a quarter of the edges evenly would lose all six links in one draw out of six.
   expect (cut_weight(thinned.edges, List.filled_by(40, node => node)) - 6.0).abs() <= 1.5
@@ -143,6 +167,8 @@ test "a thin connection between two cliques stays close to its weight" {
 
 // This judges only the results, so it should outlast any change to how they're drawn.
 test "thin connections stay far closer than by an even coin, and no node is far off" {
+  draw = each(Draw.all)
+
   // Four cliques of very different sizes and weights form a ring, with eight links at each joint.
   starts = [0, 40, 60, 70, 78]
   var edges = List<Edge>()
@@ -154,7 +180,7 @@ test "thin connections stay far closer than by an even coin, and no node is far 
   }
 
   graph = Graph.new(78, edges)
-  draws = List.filled_by(20, seed => thin_with(u64(seed), graph, 400).edges)
+  draws = List.filled_by(20, seed => draw.seeded(u64(seed), graph, 400).edges)
   for at in 0..4 {
     side = List.filled_by(starts[at + 1] - starts[at], node => starts[at] + node)
     expect typical_error(graph, draws, side) <= error_by_coin(graph, 400, side) / 3.0
@@ -295,15 +321,17 @@ test "an edge that's twice as heavy as its rivals is certain, however small they
 }
 
 test "the smallest weights are accepted and thinned" {
+  draw = each(Draw.all)
   graph = Graph.new(2, List.filled(5, Edge { a: 0, b: 1, weight: 5e-324 }))
-  expect thin_with(1, graph, 4).edges.size == 4
+  expect draw.seeded(1, graph, 4).edges.size == 4
 }
 
 fn is_close(actual: F64, expected: F64) -> Bool { (actual - expected).abs() <= 1e-14 * expected }
 
 test "each trial cut reports its real weights and error" (sample: Sample, seed: u64, extra: u8) {
+  draw = each(Draw.all)
   graph = graph_of(sample)
-  thinned = thin_with(seed, graph, least_budget(graph) + Int(extra) % 8)
+  thinned = draw.seeded(seed, graph, least_budget(graph) + Int(extra) % 8)
   for cut in thinned.trial_cuts {
     expect 0 < cut.side.size < graph.node_count and cut.side == Set.of(cut.side).keys().sorted()
     expect is_close(cut.original, exact_cut(graph.edges, cut.side))
@@ -318,8 +346,9 @@ test "each trial cut reports its real weights and error" (sample: Sample, seed: 
 }
 
 test "the trial cuts are each node, the clusters and some random halves" {
+  draw = each(Draw.all)
   links = List.filled_by(2, node => Edge { a: node, b: 20 + node, weight: 1e-30 })
-  thinned = thin_with(1, Graph.new(31, clique(0, 20) + clique(20, 31) + links), 100)
+  thinned = draw.seeded(1, Graph.new(31, clique(0, 20) + clique(20, 31) + links), 100)
   sides = thinned.trial_cuts.filter(cut => cut.kind == :node).map(cut => cut.side)
   expect sides == List<List<Int>>.filled_by(31, node => [node])
 
@@ -337,8 +366,9 @@ test "every cluster of two or more nodes is tried, where it meets a larger one" 
   sample: Sample,
   seed: u64,
 ) {
+  draw = each(Draw.all)
   for graph in [graph_of(sample), lumpy_graph(seed)] {
-    cuts = thin_with(seed, graph, graph.node_count).trial_cuts.filter(cut => cut.kind == :cluster)
+    cuts = draw.seeded(seed, graph, graph.node_count).trial_cuts.filter(cut => cut.kind == :cluster)
     smaller = plain_meetings(graph, heaviest_first(graph)).map(meeting => meeting.smaller)
     expect cuts.map(cut => cut.side).sorted() == smaller.filter(side => side.size > 1).sorted()
   }
@@ -363,7 +393,8 @@ test "each half of the nodes is tried about as often as any other" {
 }
 
 test "a graph with fewer than two nodes has no cuts" {
-  thinned = thin_with(0, Graph.new(each(0, 1), []), 0)
+  draw = each(Draw.all)
+  thinned = draw.seeded(0, Graph.new(each(0, 1), []), 0)
   expect thinned.trial_cuts == [] and thinned.worst_error() == 0.0
 }
 
@@ -371,4 +402,101 @@ test "a cut of the caller's own may name any nodes, in any order" (sample: Sampl
   edges = graph_of(sample).edges
   nodes = side.map(node => Int(node) % 8)
   expect is_close(cut_weight(edges, nodes), exact_cut(edges, nodes))
+}
+
+test "the steady draw has the ordinary one's chances" (sample: Sample, seed: u64, extra: u8) {
+  for graph in [graph_of(sample), lumpy_graph(seed)] {
+    budget = least_budget(graph) + Int(extra) % 40
+    expect Draw.steady.seeded(seed, graph, budget).chances == thin_with(0, graph, budget).chances
+  }
+}
+
+type Traffic = equal | similar_sizes | sizes_to_ten | by_distance | few_large | four_towns
+
+fn Traffic.edges(self) -> List<Edge> {
+  match self {
+    :equal => traffic((_, _) => 1.0)
+    :similar_sizes => traffic_by_size(place => 1.0 + place / 400.0)
+    :sizes_to_ten => traffic_by_size(place => 1.0 + 9.0 * place / 400.0)
+    :by_distance => traffic((a, b) => 1.0 / F64(b - a))
+    :few_large => traffic((a, b) => 1.0 / F64((1 + a) * (1 + b)))
+    :four_towns => traffic((a, b) => if a % 4 == b % 4 { 1.0 } else { 0.001 })
+  }
+}
+
+// The steady draws for seeds 1 to 20, each checked for its size and its chances.
+fn steady_draws(graph: Graph, budget: Int) -> List<Thinned> {
+  draws = List.filled_by(20, at => Draw.steady.seeded(u64(at + 1), graph, budget))
+  chances = thin_with(0, graph, budget).chances
+  for thinned in draws {
+    expect thinned.edges.size == budget and thinned.chances == chances
+  }
+
+  draws
+}
+
+fn mean_error(draws: [Thinned], kind: CutKind) -> F64 {
+  cuts = draws.flat_map(thinned => thinned.trial_cuts.filter(cut => cut.kind == kind))
+  cuts.sum(cut => cut.error.abs()) / F64(cuts.size)
+}
+
+// The mean size of the errors on the cuts around the places with each remainder.
+fn mean_error_by_remainder(graph: Graph, draws: [Thinned], divisor: Size) -> F64 {
+  errors = List.filled_by(divisor, remainder => {
+    side = List.filled_by(place_count / divisor, at => divisor * at + remainder)
+    whole = cut_weight(graph.edges, side)
+    draws.sum(thinned => (cut_weight(thinned.edges, side) / whole - 1.0).abs())
+  })
+
+  errors.sum() / F64(divisor * draws.size)
+}
+
+test "the steady draw keeps a typical place within 2.5%, and larger cuts close too" {
+  set_time_limit(120s)
+  shape = each(Traffic.equal, :similar_sizes, :sizes_to_ten, :by_distance, :few_large)
+  graph = Graph.new(place_count, shape.edges())
+  draws = steady_draws(graph, traffic_budget)
+  expect mean_error(draws, :node) <= 0.025
+  expect mean_error(draws, :random_half) <= 0.015
+
+  // Partners that followed the places' numbers would show here, and not in the random halves.
+  expect mean_error_by_remainder(graph, draws, 2) <= 0.015
+}
+
+test "in four towns, the steady draw keeps a typical place within 4%, and a town within 1%" {
+  set_time_limit(120s)
+  graph = Graph.new(place_count, Traffic.four_towns.edges())
+  draws = steady_draws(graph, traffic_budget)
+  expect mean_error(draws, :node) <= 0.04
+  expect mean_error_by_remainder(graph, draws, 4) <= 0.01
+}
+
+test "the steady draw keeps 19 or 20 roads between two towns, where it can expect 19.98" {
+  set_time_limit(120s)
+  streets = clique(0, 200) + clique(200, 400)
+  roads = List.filled_by(100, place => Edge { a: place, b: 200 + place, weight: 0.01 })
+  for thinned in steady_draws(Graph.new(place_count, streets + roads), traffic_budget) {
+    expect thinned.chances[streets.size..].sum().round_to(2) == 19.98
+    expect thinned.sources.count(index => index >= streets.size) is 19..=20
+  }
+}
+
+fn five_nodes() -> Graph {
+  Graph.new(5, clique(0, 5).map(edge => Edge { ..edge, weight: F64(1 + edge.a + edge.b) }))
+}
+
+test "over 20,000 seeds, the steady draw keeps each edge as often as its chance says" {
+  set_time_limit(120s)
+  graph = five_nodes()
+  chances = steady_draws(graph, 7)[0].chances
+  var counts = [0; 10]
+  for seed in 1..=20_000 {
+    thinned = Draw.steady.seeded(u64(seed), graph, 7)
+    expect thinned.edges.size == 7 and components(5, thinned.edges) == [0, 0, 0, 0, 0]
+    for index in thinned.sources { counts[index] += 1 }
+  }
+
+  for index, count in counts {
+    expect (F64(count) / 20_000.0 - chances[index]).abs() <= 0.02
+  }
 }

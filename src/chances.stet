@@ -7,7 +7,8 @@ import math { ExactSum }
 import ./graphs { max_size }
 
 // The tickets of an edge that's sure to be kept.
-pub const certain = 1 << 32
+pub const certain = 1 << ticket_bits
+pub const ticket_bits = 32
 
 // Smaller shares count as this one, so that edges of weight 0 split what the others can't use.
 const least_share = 1e-200

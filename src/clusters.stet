@@ -136,6 +136,18 @@ fn Clusters.junction(self, a: Size, b: Size) -> (Size, F64) {
   }
 }
 
+// Whether `top` is the node itself, or on its way to the root. If `top` is a group, those nodes are
+// the smaller of its two clusters.
+pub fn Clusters.is_under(self, node: Size, top: Size) -> Bool {
+  var at = node
+  while at != top {
+    merge = @nodes[at].merge else return false
+    at = merge.parent
+  }
+
+  true
+}
+
 spec fn Clusters.time_left(self, node: Size) -> Int { Int.max_value() - @nodes[node].merge_time() }
 
 fn Node.merge_time(self) -> Int { @merge?.time else Int.max_value() }

@@ -45,17 +45,17 @@ fn is_odd(count: Int) -> Bool { count % 2 != 0 }
 // line looks in its group next, so that at most one of a group's edges has a partner outside it.
 fn pair_up(tickets: [Int], seating: Seating) -> (Partners, Partners) {
   odd_seats = seating.seats.filter(seat => is_odd(tickets[seat.edge]))
-  var inner = Partners.filled_by(tickets.size, edge => {
-    if is_odd(tickets[edge]) { none } else { u32(edge) }
-  })
-
-  var outer = copy inner
+  var inner = unpaired(tickets), outer = unpaired(tickets)
   pair_off(edit inner, odd_seats, seating.line_count, seat => seat.inner_line)
   pair_off(edit inner, odd_seats, seating.line_count, seat => seat.group)
   pair_off(edit inner, odd_seats, 1, _ => 0)
   pair_off(edit outer, odd_seats, seating.line_count, seat => seat.outer_line)
   pair_off(edit outer, odd_seats, 1, _ => 0)
   (inner, outer)
+}
+
+fn unpaired(tickets: [Int]) -> Partners {
+  Partners.filled_by(tickets.size, edge => if is_odd(tickets[edge]) { none } else { u32(edge) })
 }
 
 // Pairs each edge that has no partner yet with the next one in its line.
