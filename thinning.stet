@@ -78,13 +78,20 @@ pub fn thin(graph: Graph, budget: Int, edit rng: Rng) -> Thinned fails BudgetToo
 }
 
 // Like `thin`, and with the same chances, but chooses the edges together so that each node keeps
-// very nearly its own weight.
+// very nearly its own weight. `promised_errors` says how nearly.
 pub fn thin_steadily(graph: Graph, budget: Int, edit rng: Rng) -> Thinned fails BudgetTooSmall {
   odds = Odds(graph, budget)
   seating = Lines(graph, odds.clusters, odds.groups).seating(graph, odds.tickets)
   var drawn = copy odds.tickets
   halving.draw(edit drawn, ticket_bits, seating, edit rng)
   keep(graph, odds, winners(drawn, 1), edit rng)
+}
+
+// For each node, the most that `thin_steadily` can put its weight off with this budget, either way
+// and whatever the random numbers. 0.1 means 10%. A node's weight is that of the cut around it.
+pub fn promised_errors(graph: Graph, budget: Int) -> List<F64> fails BudgetTooSmall {
+  odds = Odds(graph, budget)
+  Lines(graph, odds.clusters, odds.groups).promises(graph, odds.tickets)
 }
 
 // Makes the smaller graph from the edges that won a draw, and tries cuts on it.

@@ -58,6 +58,7 @@ test "a budget that's too small is refused, with the one that's needed" (sample:
   least = least_budget(graph)
   for budget in [least - 1, -1, Int.min_value()] {
     expect draw.seeded(0, graph, budget) fails BudgetTooSmall { needed } and needed == least
+    expect promised_errors(graph, budget) fails BudgetTooSmall { needed: same } and same == least
   }
 }
 
@@ -424,7 +425,15 @@ fn Traffic.edges(self) -> List<Edge> {
   }
 }
 
-// The steady draws for seeds 1 to 20, each checked for its size and its chances.
+fn expect_promises_kept(thinned: Thinned, promises: [F64]) {
+  for node, promise in promises { expect thinned.trial_cuts[node].error.abs() <= promise }
+}
+
+fn largest_promise(graph: Graph, budget: Int) -> F64 {
+  promised_errors(graph, budget).max() else 0.0
+}
+
+// The steady draws for seeds 1 to 20, each checked for its size, its chances and its promises.
 fn steady_draws(graph: Graph, budget: Int) -> List<Thinned> {
   draws = List.filled_by(20, at => Draw.steady.seeded(u64(at + 1), graph, budget))
   chances = thin_with(0, graph, budget).chances
@@ -457,6 +466,7 @@ test "the steady draw keeps a typical place within 2.5%, and larger cuts close t
   graph = Graph.new(place_count, shape.edges())
   draws = steady_draws(graph, traffic_budget)
   expect mean_error(draws, :node) <= 0.025
+  expect largest_promise(graph, traffic_budget) <= 0.25
   expect mean_error(draws, :random_half) <= 0.015
 
   // Partners that followed the places' numbers would show here, and not in the random halves.
@@ -468,6 +478,7 @@ test "in four towns, the steady draw keeps a typical place within 4%, and a town
   graph = Graph.new(place_count, Traffic.four_towns.edges())
   draws = steady_draws(graph, traffic_budget)
   expect mean_error(draws, :node) <= 0.04
+  expect largest_promise(graph, traffic_budget) <= 0.3
   expect mean_error_by_remainder(graph, draws, 4) <= 0.01
 }
 
@@ -499,4 +510,64 @@ test "over 20,000 seeds, the steady draw keeps each edge as often as its chance 
   for index, count in counts {
     expect (F64(count) / 20_000.0 - chances[index]).abs() <= 0.02
   }
+}
+
+test "places with few edges, none or only a loop are promised no error, and loops spoil nothing" {
+  set_time_limit(120s)
+  extras = [Edge { a: 400, b: 0, weight: 0.001 }]
+    + List.filled_by(3, place => Edge { a: 401, b: place, weight: 1.5 })
+    + [Edge { a: 403, b: 403, weight: 1.0 }]
+    + List.filled(50, Edge { a: 0, b: 0, weight: 100.0 })
+  graph = Graph.new(404, Traffic.similar_sizes.edges() + extras)
+  expect promised_errors(graph, traffic_budget)[400..] == [0.0, 0.0, 0.0, 0.0]
+  expect largest_promise(graph, traffic_budget) <= 0.25
+  for thinned in steady_draws(graph, traffic_budget) {
+    expect thinned.trial_cuts[400..404].all(cut => cut.error == 0.0)
+  }
+
+  var rng = random.new(1), untouched = random.new(1)
+  expect thin_steadily(graph, 401, edit rng) fails BudgetTooSmall { needed: 402 }
+  expect rng.next() == untouched.next()
+  expect promised_errors(graph, 401) fails BudgetTooSmall { needed: 402 }
+}
+
+test "at every budget, the promises are kept, and are 0 just where nothing can change" (
+  sample: Sample,
+  seed: u64,
+) {
+  for graph in [graph_of(sample), lumpy_graph(seed)] {
+    for budget in least_budget(graph)..=graph.edges.size + 1 {
+      thinned = Draw.steady.seeded(seed, graph, budget)
+      promises = promised_errors(graph, budget)
+      expect promises.size == graph.node_count
+      expect promises.all(promise => promise >= 0.0 and promise.is_finite())
+      expect_promises_kept(thinned, promises)
+
+      var can_change = List.filled(graph.node_count, false)
+      for index, edge in graph.edges {
+        if thinned.chances[index] < 1.0 and edge.weight > 0.0 and edge.a != edge.b {
+          can_change[edge.a] = true
+          can_change[edge.b] = true
+        }
+      }
+
+      expect promises.map(promise => promise > 0.0) == can_change
+    }
+  }
+}
+
+test "a promise covers the rounding of sums, where that's nearly all of the error" (seed: u64) {
+  // Each light edge is lost as it's added to the heavy one, but not once it's scaled up.
+  light = List.filled(200, Edge { a: 0, b: 1, weight: 0.4 * F64.epsilon() })
+  graph = Graph.new(2, [Edge { a: 0, b: 1, weight: 1.0 }] + light)
+  thinned = Draw.steady.seeded(seed, graph, 101)
+  expect thinned.trial_cuts[0].error >= 50.0 * F64.epsilon()
+  expect_promises_kept(thinned, promised_errors(graph, 101))
+}
+
+test "a promise covers weights that have too few digits to be scaled up" (seed: u64) {
+  graph = Graph.new(2, List.filled(201, Edge { a: 0, b: 1, weight: 5e-324 }))
+  thinned = Draw.steady.seeded(seed, graph, 151)
+  expect thinned.trial_cuts[0].error <= -0.2
+  expect_promises_kept(thinned, promised_errors(graph, 151))
 }

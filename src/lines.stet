@@ -4,6 +4,11 @@
 // of them. That's its inner end, which is in the smaller of the two clusters that it joins. So a
 // node has one outer line, and an inner line for each time that it was in the smaller cluster,
 // which is at most log2(nodes) times.
+//
+// An edge's swing is the weight that it has if it's kept, and the swings fall along each line. So
+// they can be cut into layers, each as thick as the fall from one edge to the next, and as long as
+// a front part of the line. The draw leaves each front part less than one edge off, and the layers
+// are as thick in all as the first swing. So a line's weight is off by less than its largest swing.
 
 import random
 import ./chances { certain, chance_of }
@@ -47,6 +52,46 @@ pub fn Lines.seating(self, graph: Graph, tickets: [Int]) -> Seating {
   rng.shuffle(edit seats)
   seats.sort_by_int(seat => keys[seat.edge])
   Seating { seats, line_count: max(@node_of_line.size, 2 * graph.node_count) }
+}
+
+// Returns the most that each node's weight can be off after a draw, as a fraction.
+pub fn Lines.promises(self, graph: Graph, tickets: [Int]) -> List<F64> {
+  var tallies = List.filled(graph.node_count, Tally {})
+  var largest_swings = List.filled(@node_of_line.size, 0.0)
+  for index, edge in graph.edges {
+    if edge.a == edge.b { continue }
+    tallies[edge.a].add(edge)
+    tallies[edge.b].add(edge)
+    for line in [@seats[index].inner_line, @seats[index].outer_line] {
+      largest_swings[line] = max(largest_swings[line], swing(edge, tickets[index]))
+    }
+  }
+
+  for line, node in @node_of_line { tallies[node].swings += largest_swings[line] }
+  tallies.map(tally => tally.promise())
+}
+
+// A node's edges, apart from its loops. `swings` adds up the largest in each of its lines.
+type Tally { edge_count: Size = 0, weight: F64 = 0.0, swings: F64 = 0.0 }
+
+fn Tally.add(edit self, edge: Edge) {
+  @edge_count += 1
+  @weight += edge.weight
+}
+
+// The smallest F64 above 0, which is the gap between any two neighbors below 2e-308.
+const least_gap = 5e-324
+
+fn Tally.promise(self) -> F64 {
+  // With no swings, a trial cut adds up the same weights in the same order, so it's exactly right.
+  if @swings == 0.0 { return 0.0 }
+
+  // Each edge is rounded as it's added to the original weight, the thinned one and the swings, and
+  // a few roundings come after those. Each is at most half an epsilon, and this leaves some to
+  // spare. Scaling up a tiny weight can be off by half of the least gap instead.
+  bound = @swings / @weight
+  rounding = F64(@edge_count + 2) * (2.0 * F64.epsilon() + least_gap / @weight)
+  bound + (1.0 + bound) * rounding
 }
 
 // How much the weight of each of an edge's ends depends on whether it's kept.
