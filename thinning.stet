@@ -94,6 +94,34 @@ pub fn promised_errors(graph: Graph, budget: Int) -> List<F64> fails BudgetTooSm
   Lines(graph, odds.clusters, odds.groups).promises(graph, odds.tickets)
 }
 
+// The tolerance was negative, or not a number.
+pub data InvalidTolerance {}
+
+InvalidTolerance is Shown {
+  fn text(self) -> Text { "a tolerance has to be a number that's 0 or more" }
+}
+
+// Returns a budget at which no node's promised error is over `tolerance`, where 0.1 means 10%. With
+// one edge fewer, one of them would be, or the budget would be refused.
+pub fn budget_for(graph: Graph, tolerance: F64) -> Size fails InvalidTolerance {
+  if not tolerance >= 0.0 { fail InvalidTolerance {} }
+
+  order = heaviest_first(graph)
+  is_required = first_forest(graph, order)
+  survey = Survey(graph, order)
+  lines = Lines(graph, survey.clusters, survey.groups)
+
+  // The promises needn't fall with each edge that's added. This only relies on its two ends.
+  var too_few = smallest_budget(is_required) - 1, enough = graph.edges.size
+  while too_few + 1 < enough {
+    budget = (too_few + enough) / 2
+    promises = lines.promises(graph, allot(survey.shares, is_required, budget))
+    if promises.all(promise => promise <= tolerance) { enough = budget } else { too_few = budget }
+  }
+
+  enough
+}
+
 // Makes the smaller graph from the edges that won a draw, and tries cuts on it.
 fn keep(graph: Graph, odds: Odds, take sources: List<Size>, edit rng: Rng) -> Thinned {
   chances = odds.tickets.map(count => chance_of(count))
@@ -134,11 +162,19 @@ fn Odds.new(graph: Graph, budget: Int) -> Odds fails BudgetTooSmall {
   needed = smallest_budget(is_required)
   if budget < needed { fail BudgetTooSmall { needed } }
 
+  Survey { shares, groups, clusters } = Survey(graph, order)
+  tickets = allot(shares, is_required, min(budget, graph.edges.size))
+  Odds { is_required, tickets, groups, clusters }
+}
+
+// How replaceable each edge is, which is the same for any budget.
+type Survey { shares: List<F64>, groups: List<Size>, clusters: Clusters }
+
+fn Survey.new(graph: Graph, order: [Size]) -> Survey {
   clusters = Clusters(graph, peel(graph, order))
   ratings = clusters.rate(graph)
   shares = ratings.map(rating => rating.share)
-  tickets = allot(shares, is_required, min(budget, graph.edges.size))
-  Odds { is_required, tickets, groups: ratings.map(rating => rating.group), clusters }
+  Survey { shares, groups: ratings.map(rating => rating.group), clusters }
 }
 
 // Returns the total weight of the edges that have just one end in `side`. To try a cut of your own,

@@ -571,3 +571,53 @@ test "a promise covers weights that have too few digits to be scaled up" (seed: 
   expect thinned.trial_cuts[0].error <= -0.2
   expect_promises_kept(thinned, promised_errors(graph, 151))
 }
+
+fn expect_just_enough(graph: Graph, budget: Int, tolerance: F64) {
+  expect least_budget(graph) <= budget <= graph.edges.size
+  expect largest_promise(graph, budget) <= tolerance
+  expect budget == least_budget(graph) or largest_promise(graph, budget - 1) > tolerance
+}
+
+test "the budget for a tolerance meets it, and one edge fewer doesn't" (
+  sample: Sample,
+  seed: u64,
+  extra: u8,
+) {
+  for graph in [graph_of(sample), lumpy_graph(seed)] {
+    // A promise that equals the tolerance isn't over it.
+    tie = largest_promise(graph, least_budget(graph) + Int(extra) % 40)
+    for tolerance in [0.0, -0.0, 1e-20, 0.1, 0.5, 2.0, tie] {
+      expect_just_enough(graph, budget_for(graph, tolerance), tolerance)
+    }
+
+    expect budget_for(graph, F64.infinity()) == least_budget(graph)
+  }
+}
+
+test "a tolerance of 10% takes at most 20,000 edges of traffic, or 24,000 in four towns" {
+  set_time_limit(120s)
+  shape = each(Traffic.all)
+  graph = Graph.new(place_count, shape.edges())
+  budget = budget_for(graph, 0.1)
+  expect budget <= if shape == :four_towns { 24_000 } else { 20_000 }
+  expect largest_promise(graph, budget) <= 0.1 and largest_promise(graph, budget - 1) > 0.1
+  _ = steady_draws(graph, budget)
+}
+
+test "no tolerance takes every edge that matters, and an infinite one the smallest budget" {
+  expect budget_for(five_nodes(), 0.0) == 10
+  expect budget_for(five_nodes(), F64.infinity()) == 5
+
+  path = List.filled_by(3, a => Edge { a, b: a + 1, weight: [1.0, 0.0, 5.0][a] })
+  expect budget_for(Graph.new(4, path), 0.0) == 3
+  expect budget_for(Graph.new(3, []), 0.0) == 0
+  expect promised_errors(Graph.new(3, []), 0) == [0.0, 0.0, 0.0]
+  expect budget_for(Graph.new(0, []), 0.0) == 0 and promised_errors(Graph.new(0, []), 0) == []
+}
+
+test "a tolerance that's negative or not a number is refused" {
+  tolerance = each(-0.1, -5e-324, -F64.infinity(), 0.0 / 0.0)
+  expect budget_for(each(five_nodes(), Graph.new(3, [])), tolerance) fails InvalidTolerance {}
+}
+
+expect "{InvalidTolerance {}}" == "a tolerance has to be a number that's 0 or more"
