@@ -1,9 +1,10 @@
-// Thins large graphs of several shapes to a tenth of their edges, checks the results, and prints
-// the time and the errors. Its argument is roughly how many edges each graph has.
+// Thins large graphs of several shapes to a tenth of their edges by both draws, finds their
+// promises and a budget, checks the results, and prints the times and the errors. Its argument is
+// roughly how many edges each graph has.
 
 import graph { UnionFind }
 import random { Rng }
-import thinning { CutKind, Edge, Graph, Thinned, thin }
+import thinning { CutKind, Edge, Graph, Thinned, budget_for, promised_errors, thin, thin_steadily }
 
 type Shape = complete | similarity | hubs | sparse | parallel | wild_weights
 
@@ -59,6 +60,47 @@ fn typical_error(thinned: Thinned, kind: CutKind) -> Text {
   "{(100.0 * errors.sum() / F64(errors.size)).to_fixed(1)}%"
 }
 
+type CheckFailed = wrong_size_or_components | broken_promise | wrong_budget | too_slow
+
+// Prints how long a call takes, which may be 10 s for each million edges.
+fn timed<T: Owned, E>(name: Str, graph: Graph, call: fn() -> T fails E) -> T {
+  start = Clock.monotonic()
+  answer = call()
+  elapsed = Clock.monotonic() - start
+  Console.print("  {name}: {elapsed.ms()} ms")
+  if elapsed > 10s * graph.edges.size.ceil_div(1_000_000) { fail CheckFailed.too_slow }
+  answer
+}
+
+fn check_draw(original: Graph, budget: Int, thinned: Thinned) {
+  errors = CutKind.all.map(kind => "{kind.name} {typical_error(thinned, kind)}").join(", ")
+  Console.print("    mean errors: {errors}; worst {(100.0 * thinned.worst_error()).to_fixed(1)}%")
+
+  node_count = original.node_count
+  if thinned.edges.size != budget
+      or components(node_count, thinned.edges) != components(node_count, original.edges) {
+    fail CheckFailed.wrong_size_or_components
+  }
+}
+
+fn try_steady_draw(original: Graph, budget: Int) {
+  var rng = random.new(1)
+  thinned = timed("thin_steadily", original, () => thin_steadily(original, budget, edit rng))
+  check_draw(original, budget, thinned)
+
+  promises = timed("promised_errors", original, () => promised_errors(original, budget))
+  Console.print("    largest: {(100.0 * (promises.max() else 0.0)).to_fixed(1)}%")
+  for node, promise in promises {
+    if not thinned.trial_cuts[node].error.abs() <= promise { fail CheckFailed.broken_promise }
+  }
+
+  enough = timed("budget_for", original, () => budget_for(original, 0.1))
+  Console.print("    {enough} edges for 10%")
+  if promised_errors(original, enough).any(promise => promise > 0.1) {
+    fail CheckFailed.wrong_budget
+  }
+}
+
 fn main() -> u8 {
   edge_count = if Env.args() is [count] { count.to_int() else 0 } else { 0 }
   if not 10_000 <= edge_count <= 1 << 30 {
@@ -70,20 +112,9 @@ fn main() -> u8 {
   for shape in Shape.all {
     original = generate(shape, edge_count, edit rng)
     budget = original.edges.size / 10
-    start = Clock.monotonic()
-    thinned = thin(original, budget, edit rng)
-    elapsed = Clock.monotonic() - start
-
-    errors = CutKind.all.map(kind => "{kind.name} {typical_error(thinned, kind)}").join(", ")
-    worst = (100.0 * thinned.worst_error()).to_fixed(1)
-    Console.print("{shape.name}: {elapsed.ms()} ms; mean errors: {errors}; worst {worst}%")
-
-    node_count = original.node_count
-    if thinned.edges.size != budget
-        or components(node_count, thinned.edges) != components(node_count, original.edges) {
-      Log.line("the result has the wrong size or the wrong components")
-      return 1
-    }
+    Console.print(shape.name)
+    check_draw(original, budget, timed("thin", original, () => thin(original, budget, edit rng)))
+    try_steady_draw(original, budget)
   }
 
   0
