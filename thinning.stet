@@ -12,10 +12,10 @@ import random { Rng }
 import ./src/chances { allot, certain, chance_of, smallest_budget, ticket_bits }
 import ./src/clusters { Clusters }
 import ./src/cuts
-import ./src/forests { first_forest, forest_crosses, heaviest_first, peel }
+import ./src/forests { first_forest, forest_crosses, heaviest_first, lists_every_edge, peel }
 import ./src/graphs
 import ./src/halving
-import ./src/lines { Lines }
+import ./src/lines { Lines, cannot_change }
 import ./src/lottery
 
 pub type Edge = graphs.Edge
@@ -65,6 +65,7 @@ pub fn thin(graph: Graph, budget: Int, edit rng: Rng) -> Thinned fails BudgetToo
   claim if succeeds { has_only_scaled_originals(graph, result) }
   claim if succeeds { has_same_components(graph, result) }
   claim if succeeds { keeps_bridges(graph, result) }
+  claim if succeeds { has_chances_of(Odds(graph, budget), result) }
   claim if succeeds { is_a_fair_draw(Odds(graph, budget), old rng, result) }
   claim if succeeds { reports_real_errors(graph, result) }
   claim if fails { identical(rng, old rng) }
@@ -80,6 +81,20 @@ pub fn thin(graph: Graph, budget: Int, edit rng: Rng) -> Thinned fails BudgetToo
 // Like `thin`, and with the same chances, but chooses the edges together so that each node keeps
 // very nearly its own weight. `promised_errors` says how nearly.
 pub fn thin_steadily(graph: Graph, budget: Int, edit rng: Rng) -> Thinned fails BudgetTooSmall {
+  claim never panics
+  claim terminates
+  claim succeeds == (budget >= least_budget_for(graph))
+  claim if fails BudgetTooSmall { needed } { needed == least_budget_for(graph) }
+  claim if budget >= min(graph.node_count, graph.edges.size) { succeeds }
+  claim if succeeds { result.edges.size == min(budget, graph.edges.size) }
+  claim if succeeds { gives_every_edge_a_chance(graph, result) }
+  claim if succeeds { has_only_scaled_originals(graph, result) }
+  claim if succeeds { has_same_components(graph, result) }
+  claim if succeeds { keeps_bridges(graph, result) }
+  claim if succeeds { has_chances_of(Odds(graph, budget), result) }
+  claim if succeeds { reports_real_errors(graph, result) }
+  claim if fails { identical(rng, old rng) }
+
   odds = Odds(graph, budget)
   seating = Lines(graph, odds.clusters, odds.groups).seating(graph, odds.tickets)
   var drawn = copy odds.tickets
@@ -90,6 +105,17 @@ pub fn thin_steadily(graph: Graph, budget: Int, edit rng: Rng) -> Thinned fails 
 // For each node, the most that `thin_steadily` can put its weight off with this budget, either way
 // and whatever the random numbers. 0.1 means 10%. A node's weight is that of the cut around it.
 pub fn promised_errors(graph: Graph, budget: Int) -> List<F64> fails BudgetTooSmall {
+  claim never panics
+  claim terminates
+  claim succeeds == (budget >= least_budget_for(graph))
+  claim if fails BudgetTooSmall { needed } { needed == least_budget_for(graph) }
+  claim if succeeds { result.size == graph.node_count }
+  claim if succeeds {
+    every node, promise in result {
+      if cannot_change(node, graph, Odds(graph, budget).tickets) { promise == 0.0 }
+    }
+  }
+
   odds = Odds(graph, budget)
   Lines(graph, odds.clusters, odds.groups).promises(graph, odds.tickets)
 }
@@ -104,6 +130,20 @@ InvalidTolerance is Shown {
 // Returns a budget at which no node's promised error is over `tolerance`, where 0.1 means 10%. With
 // one edge fewer, one of them would be, or the budget would be refused.
 pub fn budget_for(graph: Graph, tolerance: F64) -> Size fails InvalidTolerance {
+  claim never panics
+  claim terminates
+  claim fails == (tolerance < 0.0 or tolerance.is_nan())
+  claim if succeeds { least_budget_for(graph) <= result <= graph.edges.size }
+  claim if succeeds {
+    not promised_errors(graph, result).any(promise => promise > tolerance)
+  }
+
+  claim if succeeds and result > least_budget_for(graph) {
+    promised_errors(graph, result - 1).any(promise => promise > tolerance)
+  }
+
+  claim if tolerance == F64.infinity() { succeeds and result == least_budget_for(graph) }
+
   if not tolerance >= 0.0 { fail InvalidTolerance {} }
 
   order = heaviest_first(graph)
@@ -114,9 +154,17 @@ pub fn budget_for(graph: Graph, tolerance: F64) -> Size fails InvalidTolerance {
   // The promises needn't fall with each edge that's added. This only relies on its two ends.
   var too_few = smallest_budget(is_required) - 1, enough = graph.edges.size
   while too_few + 1 < enough {
+    invariant least_budget_for(graph) - 1 <= too_few < enough <= graph.edges.size
+    invariant enough == graph.edges.size
+      or not lines.promises(graph, allot(survey.shares, is_required, enough))
+        .any(promise => promise > tolerance)
+    invariant too_few < least_budget_for(graph)
+      or lines.promises(graph, allot(survey.shares, is_required, too_few))
+        .any(promise => promise > tolerance)
+
     budget = (too_few + enough) / 2
     promises = lines.promises(graph, allot(survey.shares, is_required, budget))
-    if promises.all(promise => promise <= tolerance) { enough = budget } else { too_few = budget }
+    if promises.any(promise => promise > tolerance) { too_few = budget } else { enough = budget }
   }
 
   enough
@@ -124,6 +172,20 @@ pub fn budget_for(graph: Graph, tolerance: F64) -> Size fails InvalidTolerance {
 
 // Makes the smaller graph from the edges that won a draw, and tries cuts on it.
 fn keep(graph: Graph, odds: Odds, take sources: List<Size>, edit rng: Rng) -> Thinned {
+  proved require odds.are_for(graph), sources.size <= graph.edges.size
+  proved require every index in sources { index < graph.edges.size }
+  proved require every at in 1..sources.size { sources[at - 1] < sources[at] }
+  proved require every index, count in odds.tickets {
+    if count == certain { sources.has(index) }
+  }
+
+  claim never panics
+  claim terminates
+  claim result.sources == old sources and has_chances_of(odds, result)
+  claim gives_every_edge_a_chance(graph, result) and has_only_scaled_originals(graph, result)
+  claim has_same_components(graph, result) and keeps_bridges(graph, result)
+  claim reports_real_errors(graph, result)
+
   chances = odds.tickets.map(count => chance_of(count))
   edges = sources.map(index => scaled_up(graph.edges[index], chances[index]))
   trial_cuts = cuts.try_cuts(graph, edges, odds.clusters.smaller_sides(), edit rng)
@@ -135,6 +197,21 @@ fn keep(graph: Graph, odds: Odds, take sources: List<Size>, edit rng: Rng) -> Th
 // All that's decided before the first random number is taken. The lists have an item for each edge.
 type Odds { is_required: List<Bool>, tickets: List<Int>, groups: List<Size>, clusters: Clusters }
 
+spec fn Odds.are_for(self, graph: Graph) -> Bool {
+  @is_required.size == graph.edges.size
+    and @tickets.size == graph.edges.size
+    and @groups.size == graph.edges.size
+    and @clusters.node_count() == graph.node_count
+    and (every group in @groups { group < 2 * graph.node_count })
+    and (every index, count in @tickets {
+      1 <= count <= certain and (count == certain or not @is_required[index])
+    })
+    and every side: List<Int> {
+      forest_crosses(graph, @is_required, side)
+        or every edge in graph.edges { not edge.crosses(side) }
+    }
+}
+
 fn Odds.new(graph: Graph, budget: Int) -> Odds fails BudgetTooSmall {
   claim never panics
   claim terminates
@@ -142,19 +219,7 @@ fn Odds.new(graph: Graph, budget: Int) -> Odds fails BudgetTooSmall {
   claim if fails BudgetTooSmall { needed } { needed == least_budget_for(graph) }
   claim if budget >= min(graph.node_count, graph.edges.size) { succeeds }
   claim if succeeds {
-    result.is_required.size == graph.edges.size
-      and result.tickets.size == graph.edges.size
-      and result.groups.size == graph.edges.size
-      and result.clusters.node_count() == graph.node_count
-      and (every group in result.groups { group < 2 * graph.node_count })
-      and result.tickets.sum() == min(budget, graph.edges.size) * certain
-      and (every index, count in result.tickets {
-        1 <= count <= certain and (count == certain or not result.is_required[index])
-      })
-      and every side: List<Int> {
-        forest_crosses(graph, result.is_required, side)
-          or every edge in graph.edges { not edge.crosses(side) }
-      }
+    result.are_for(graph) and result.tickets.sum() == min(budget, graph.edges.size) * certain
   }
 
   order = heaviest_first(graph)
@@ -171,6 +236,14 @@ fn Odds.new(graph: Graph, budget: Int) -> Odds fails BudgetTooSmall {
 type Survey { shares: List<F64>, groups: List<Size>, clusters: Clusters }
 
 fn Survey.new(graph: Graph, order: [Size]) -> Survey {
+  proved require lists_every_edge(order, graph)
+
+  claim never panics
+  claim terminates
+  claim result.shares.size == graph.edges.size and result.groups.size == graph.edges.size
+  claim result.clusters.node_count() == graph.node_count
+  claim every group in result.groups { group < 2 * graph.node_count }
+
   clusters = Clusters(graph, peel(graph, order))
   ratings = clusters.rate(graph)
   shares = ratings.map(rating => rating.share)
@@ -222,7 +295,7 @@ fn winners(take drawn: List<Int>, prize: Int) -> List<Size> {
 
 fn scaled_up(edge: Edge, chance: F64) -> Edge { Edge { ..edge, weight: edge.weight / chance } }
 
-// The claims of `thin` are written in terms of these definitions.
+// The claims above are written in terms of these definitions.
 
 // Connecting a component takes one edge fewer than it has nodes. If the graph has other edges too,
 // they need one more place between them.
@@ -249,6 +322,12 @@ pub spec fn has_only_scaled_originals(graph: Graph, thinned: Thinned) -> Bool {
           graph.edges[source].weight / thinned.chances[source],
         )
     }
+}
+
+// Both draws report the chances that these odds have.
+spec fn has_chances_of(odds: Odds, thinned: Thinned) -> Bool {
+  thinned.chances.size == odds.tickets.size
+    and every index, count in odds.tickets { is_fraction(thinned.chances[index], count) }
 }
 
 // The edges that are kept are those that win a lottery with the caller's random numbers, and each

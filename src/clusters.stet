@@ -139,8 +139,15 @@ fn Clusters.junction(self, a: Size, b: Size) -> (Size, F64) {
 // Whether `top` is the node itself, or on its way to the root. If `top` is a group, those nodes are
 // the smaller of its two clusters.
 pub fn Clusters.is_under(self, node: Size, top: Size) -> Bool {
+  proved require node < @node_count()
+
+  claim never panics
+  claim terminates
+
   var at = node
   while at != top {
+    decreases @time_left(at)
+
     merge = @nodes[at].merge else return false
     at = merge.parent
   }

@@ -92,6 +92,8 @@ internal fn Edge.is_among(self, node_count: Size) -> Bool {
 
 internal fn Edge.has_valid_weight(self) -> Bool { 0.0 <= @weight <= max_weight }
 
+internal spec fn Edge.ends_at(self, node: Int) -> Bool { @a == node or @b == node }
+
 // Whether this edge crosses the cut between `side` and the other nodes.
 pub spec fn Edge.crosses(self, side: [Int]) -> Bool { side.has(@a) != side.has(@b) }
 

@@ -14,16 +14,52 @@ import random
 import ./chances { certain, chance_of }
 import ./clusters { Clusters }
 import ./forests { descending }
-import ./graphs { Edge, Graph }
+import ./graphs { Edge, Graph, max_size }
 import ./halving { Seat, Seating }
 
 // The seats are in the order of the graph's edges. A node's outer line has the node's number.
 pub type Lines { seats: List<Seat>, node_of_line: List<Size> }
 
+pub spec fn Lines.are_for(self, graph: Graph) -> Bool {
+  @seats.size == graph.edges.size
+    and @node_of_line.size <= graph.node_count + graph.edges.size
+    and (every node in @node_of_line { node < graph.node_count })
+    and every index, seat in @seats { is_seat_of(graph, index, seat, @node_of_line) }
+}
+
+spec fn is_seat_of(graph: Graph, index: Int, seat: Seat, node_of_line: [Size]) -> Bool {
+  seat.edge == index
+    and index < graph.edges.size
+    and seat.group < 2 * graph.node_count
+    and seat.inner_line < node_of_line.size
+    and seat.outer_line < node_of_line.size
+    and graph.edges[index].ends_at(node_of_line[seat.inner_line])
+    and graph.edges[index].ends_at(node_of_line[seat.outer_line])
+}
+
 pub fn Lines.new(graph: Graph, clusters: Clusters, groups: [Size]) -> Lines {
+  proved require clusters.node_count() == graph.node_count, groups.size == graph.edges.size
+  proved require every group in groups { group < 2 * graph.node_count }
+
+  claim never panics
+  claim terminates
+  claim result.are_for(graph)
+
   var node_of_line = List<Size>.filled_by(graph.node_count, node => node), seats = List<Seat>()
   var inner_lines = Map<(Size, Int), u32>()
   for index, edge in graph.edges {
+    invariant seats.size == index
+      and graph.node_count <= node_of_line.size <= graph.node_count + index
+    invariant every key, line in inner_lines {
+      line < node_of_line.size and node_of_line[line] == key.1
+    }
+
+    invariant every line, node in node_of_line {
+      node < graph.node_count and (node == line or line >= graph.node_count)
+    }
+
+    invariant every at, seat in seats { is_seat_of(graph, at, seat, node_of_line) }
+
     group = groups[index]
     (inner, outer) = if clusters.is_under(edge.a, group) {
       (edge.a, edge.b)
@@ -46,6 +82,12 @@ pub fn Lines.new(graph: Graph, clusters: Clusters, groups: [Size]) -> Lines {
 // line would pair the same nodes, and the kept edges would form a pattern that the graph doesn't
 // have.
 pub fn Lines.seating(self, graph: Graph, tickets: [Int]) -> Seating {
+  proved require @are_for(graph), tickets.size == graph.edges.size
+
+  claim never panics
+  claim terminates
+  claim result.is_for(graph.edges.size)
+
   keys =
     List.filled_by(tickets.size, index => descending(swing(graph.edges[index], tickets[index])))
   var seats = copy @seats, rng = random.new(0)
@@ -56,18 +98,41 @@ pub fn Lines.seating(self, graph: Graph, tickets: [Int]) -> Seating {
 
 // Returns the most that each node's weight can be off after a draw, as a fraction.
 pub fn Lines.promises(self, graph: Graph, tickets: [Int]) -> List<F64> {
+  proved require @are_for(graph), tickets.size == graph.edges.size
+  proved require every count in tickets { 1 <= count <= certain }
+
+  claim never panics
+  claim terminates
+  claim result.size == graph.node_count
+  claim every node, promise in result {
+    if cannot_change(node, graph, tickets) { promise == 0.0 }
+  }
+
   var tallies = List.filled(graph.node_count, Tally {})
   var largest_swings = List.filled(@node_of_line.size, 0.0)
   for index, edge in graph.edges {
+    invariant every tally in tallies { tally.edge_count <= index and tally.swings == 0.0 }
+    invariant every line, node in @node_of_line {
+      if cannot_change(node, graph, tickets) { largest_swings[line] == 0.0 }
+    }
+
     if edge.a == edge.b { continue }
     tallies[edge.a].add(edge)
     tallies[edge.b].add(edge)
-    for line in [@seats[index].inner_line, @seats[index].outer_line] {
-      largest_swings[line] = max(largest_swings[line], swing(edge, tickets[index]))
-    }
+    Seat { inner_line, outer_line, .. } = @seats[index]
+    edge_swing = swing(edge, tickets[index])
+    largest_swings[inner_line] = max(largest_swings[inner_line], edge_swing)
+    largest_swings[outer_line] = max(largest_swings[outer_line], edge_swing)
   }
 
-  for line, node in @node_of_line { tallies[node].swings += largest_swings[line] }
+  for line, node in @node_of_line {
+    invariant every other, tally in tallies {
+      if cannot_change(other, graph, tickets) { tally.swings == 0.0 }
+    }
+
+    tallies[node].swings += largest_swings[line]
+  }
+
   tallies.map(tally => tally.promise())
 }
 
@@ -90,11 +155,20 @@ fn Tally.promise(self) -> F64 {
   // a few roundings come after those. Each is at most half an epsilon, and this leaves some to
   // spare. Scaling up a tiny weight can be off by half of the least gap instead.
   bound = @swings / @weight
-  rounding = F64(@edge_count + 2) * (2.0 * F64.epsilon() + least_gap / @weight)
+  rounding = (F64(@edge_count) + 2.0) * (2.0 * F64.epsilon() + least_gap / @weight)
   bound + (1.0 + bound) * rounding
 }
 
 // How much the weight of each of an edge's ends depends on whether it's kept.
 fn swing(edge: Edge, tickets: Int) -> F64 {
   if tickets == certain or edge.a == edge.b { 0.0 } else { edge.weight / chance_of(tickets) }
+}
+
+// Whether each of a node's edges is certain, weighs nothing or is a loop.
+pub spec fn cannot_change(node: Int, graph: Graph, tickets: [Int]) -> Bool {
+  every index, edge in graph.edges {
+    if edge.ends_at(node) {
+      tickets.get(index) == 1 << 32 or edge.weight == 0.0 or edge.a == edge.b
+    }
+  }
 }
