@@ -14,7 +14,7 @@ import ./src/clusters { Clusters }
 import ./src/cuts
 import ./src/forests { first_forest, forest_crosses, heaviest_first, lists_every_edge, peel }
 import ./src/graphs
-import ./src/halving
+import ./src/halving { Seating }
 import ./src/lines { Lines, cannot_change }
 import ./src/lottery
 
@@ -92,14 +92,25 @@ pub fn thin_steadily(graph: Graph, budget: Int, edit rng: Rng) -> Thinned fails 
   claim if succeeds { has_same_components(graph, result) }
   claim if succeeds { keeps_bridges(graph, result) }
   claim if succeeds { has_chances_of(Odds(graph, budget), result) }
+  claim if succeeds {
+    is_a_fair_steady_draw(Odds(graph, budget), Odds(graph, budget).seating(graph), old rng, result)
+  }
+
   claim if succeeds { reports_real_errors(graph, result) }
   claim if fails { identical(rng, old rng) }
 
   odds = Odds(graph, budget)
-  seating = Lines(graph, odds.clusters, odds.groups).seating(graph, odds.tickets)
+  seating = odds.seating(graph)
   var drawn = copy odds.tickets
   halving.draw(edit drawn, ticket_bits, seating, edit rng)
-  keep(graph, odds, winners(drawn, 1), edit rng)
+  thinned = keep(graph, odds, winners(drawn, 1), edit rng)
+  prove every index, count in odds.tickets {
+    halving.average_prize(odds.tickets, 32, seating, index) == count
+  } by {
+    halving.draw_is_fair(odds.tickets, 32, seating, index)
+  }
+
+  thinned
 }
 
 // For each node, the most that `thin_steadily` can put its weight off with this budget, either way
@@ -232,6 +243,12 @@ fn Odds.new(graph: Graph, budget: Int) -> Odds fails BudgetTooSmall {
   Odds { is_required, tickets, groups, clusters }
 }
 
+fn Odds.seating(self, graph: Graph) -> Seating {
+  proved require @are_for(graph)
+
+  Lines(graph, @clusters, @groups).seating(graph, @tickets)
+}
+
 // How replaceable each edge is, which is the same for any budget.
 type Survey { shares: List<F64>, groups: List<Size>, clusters: Clusters }
 
@@ -337,6 +354,14 @@ spec fn is_a_fair_draw(odds: Odds, rng: Rng, thinned: Thinned) -> Bool {
     thinned.sources.has(index)
         == (lottery.outcome(odds.tickets, 1 << 32, odds.groups, 0, rng).get(index) == 1 << 32)
       and is_fraction(chance, lottery.average_prize(odds.tickets, 1 << 32, odds.groups, 0, index))
+  }
+}
+
+// The same, for the rounds of halving in the steady draw.
+spec fn is_a_fair_steady_draw(odds: Odds, seating: Seating, rng: Rng, thinned: Thinned) -> Bool {
+  lottery.can_be_drawn(odds.tickets, 1 << 32) and every index, chance in thinned.chances {
+    thinned.sources.has(index) == (halving.outcome(odds.tickets, 32, seating, rng).get(index) == 1)
+      and is_fraction(chance, halving.average_prize(odds.tickets, 32, seating, index))
   }
 }
 

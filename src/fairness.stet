@@ -125,7 +125,7 @@ proof fn rival_is_waiting(tickets: [Int], whole: Int, groups: [Size], turn: Int,
 }
 
 // The next roll, and the dice that it leaves.
-fn rolled<D: Dice + Copy>(dice: D, limit: Int) -> (Int, D) {
+pub fn rolled<D: Dice + Copy>(dice: D, limit: Int) -> (Int, D) {
   require limit >= 1
 
   var next = copy dice

@@ -9,8 +9,10 @@
 // its total by at most one of that round's tickets. Those are worth 1/2, 1/4, 1/8 and so on of a
 // winner, counting from the last round, and so they add up to less than one winner.
 
+part halving_fairness
+
 import ./graphs { max_size }
-import ./lottery { Dice, can_be_drawn }
+import ./lottery { Dice, can_be_drawn, rolled }
 
 // An edge's places. All the edges of an inner line have to be in the same group.
 pub data Seat { edge: u32, inner_line: u32, group: u32, outer_line: u32 }
@@ -21,18 +23,21 @@ pub data Seating { seats: List<Seat>, line_count: Size }
 
 // Whether each edge has just one seat, in lines that exist.
 pub spec fn Seating.is_for(self, edge_count: Int) -> Bool {
-  edge_count <= max_size
+  @seats.size == edge_count
+    and edge_count <= max_size
     and @line_count <= 2 * max_size
     and @seats.all_distinct(seat => seat.edge)
     and (every edge in 0..edge_count {
       any seat in @seats { seat.edge == edge }
     })
-    and every seat in @seats {
-      seat.edge < edge_count
-        and seat.inner_line < @line_count
-        and seat.group < @line_count
-        and seat.outer_line < @line_count
-    }
+    and every seat in @seats { seat.fits(edge_count, @line_count) }
+}
+
+spec fn Seat.fits(self, edge_count: Int, line_count: Int) -> Bool {
+  @edge < edge_count
+    and @inner_line < line_count
+    and @group < line_count
+    and @outer_line < line_count
 }
 
 // Each edge's partner, or none while it's waiting for one. An even edge is its own.
@@ -56,12 +61,17 @@ pub fn draw<D: Dice + Copy>(edit tickets: [Int], rounds: Size, seating: Seating,
     if count == 1 << rounds { tickets[edge] == 1 }
   }
 
+  claim tickets == outcome(old tickets, rounds, seating, old dice)
+
   spec winner_count = tickets.sum() / (1 << rounds)
   for left in reverse 0..rounds {
     invariant tickets.sum() == winner_count * (1 << left)
     invariant every edge, count in tickets {
       0 <= count <= 1 << left and (count == 1 << left or (old tickets)[edge] != 1 << rounds)
     }
+
+    invariant outcome(tickets, left, seating, dice)
+      == outcome(old tickets, rounds, seating, old dice)
 
     halve(edit tickets, pair_up(tickets, seating), edit dice)
   }
@@ -75,10 +85,15 @@ fn halve<D: Dice + Copy>(edit tickets: [Int], pairing: Pairing, edit dice: D) {
   claim terminates
   claim 2 * tickets.sum() == (old tickets).sum()
   claim every edge, count in old tickets { count - 1 <= 2 * tickets[edge] <= count + 1 }
+  claim identical((tickets, dice), round_outcome(old tickets, pairing, 0, old dice))
 
   for start in 0..tickets.size {
     invariant pairing.is_for(tickets) and is_partly_rounded(old tickets, tickets)
     invariant every edge in 0..start { not is_odd(tickets[edge]) }
+    invariant identical(
+      round_outcome(tickets, pairing, start, dice),
+      round_outcome(old tickets, pairing, 0, old dice),
+    )
 
     if is_odd(tickets[start]) {
       round_ring(edit tickets, pairing, start, if dice.below(2) == 0 { 1 } else { -1 })
@@ -86,14 +101,9 @@ fn halve<D: Dice + Copy>(edit tickets: [Int], pairing: Pairing, edit dice: D) {
   }
 
   spec rounded = tickets
-  for edge in 0..tickets.size {
-    invariant 2 * tickets[..edge].sum() == rounded[..edge].sum()
-    invariant every at, count in rounded {
-      tickets[at] == if at < edge { count / 2 } else { count }
-    }
-
-    tickets[edge] /= 2
-  }
+  proof halving_halves_the_total(rounded)
+  for edit count in tickets { count /= 2 }
+  prove tickets == halved(rounded)
 }
 
 fn is_odd(count: Int) -> Bool { count % 2 != 0 }
@@ -107,7 +117,7 @@ fn pair_up(tickets: [Int], seating: Seating) -> Pairing {
   claim terminates
   claim result.is_for(tickets)
 
-  odd_seats = seating.seats.filter(seat => is_odd(tickets[seat.edge]))
+  odd_seats = seats_of_odd_edges(tickets, seating)
   var inner = unpaired(tickets), outer = unpaired(tickets)
   pair_off(edit inner, odd_seats, seating.line_count, seat => seat.inner_line)
   pair_off(edit inner, odd_seats, seating.line_count, seat => seat.group)
@@ -119,9 +129,27 @@ fn pair_up(tickets: [Int], seating: Seating) -> Pairing {
   Pairing { inner, outer }
 }
 
+fn seats_of_odd_edges(tickets: [Int], seating: Seating) -> List<Seat> {
+  proved require seating.is_for(tickets.size)
+
+  claim never panics
+  claim terminates
+  claim result.all_distinct(seat => seat.edge)
+  claim every seat in result { seat.fits(tickets.size, seating.line_count) }
+  claim every edge, count in tickets {
+    if is_odd(count) {
+      any seat in result { seat.edge == edge }
+    }
+  }
+
+  seating.seats.filter(seat => is_odd(tickets[seat.edge]))
+}
+
 fn unpaired(tickets: [Int]) -> Partners {
   proved require tickets.size <= max_size
 
+  claim never panics
+  claim terminates
   claim result.size == tickets.size
   claim every edge, count in tickets {
     if is_odd(count) { result[edge] is none } else { result[edge] == edge }
@@ -131,11 +159,13 @@ fn unpaired(tickets: [Int]) -> Partners {
 }
 
 // Pairs each edge that has no partner yet with the next one in its line.
-fn pair_off(edit partners: Partners, seats: [Seat], line_count: Size, line_of: fn(Seat) -> u32) {
+fn pair_off(edit partners: [u32?], seats: [Seat], line_count: Size, line_of: fn(Seat) -> u32) {
   proved require are_mutual(partners), seats.all_distinct(seat => seat.edge)
   proved require line_count <= 2 * max_size
   proved require every seat in seats { seat.edge < partners.size and line_of(seat) < line_count }
 
+  claim never panics
+  claim terminates
   claim are_mutual(partners) and only_adds_pairs(old partners, partners)
   claim if line_count == 1 {
     every later in 0..seats.size {
@@ -182,11 +212,14 @@ fn round_ring(edit tickets: [Int], pairing: Pairing, start: Size, change: Int) {
   claim terminates
   claim pairing.is_for(tickets) and is_partly_rounded(old tickets, tickets)
   claim not is_odd(tickets[start])
+  claim tickets == after_ring(old tickets, pairing, start, change)
 
   var edge = start
   while is_odd(tickets[edge]) {
     invariant pairing.is_for(tickets) and is_partly_rounded(old tickets, tickets)
     invariant edge < tickets.size and (edge == start or not is_odd(tickets[start]))
+    invariant after_ring(tickets, pairing, edge, change)
+      == after_ring(old tickets, pairing, start, change)
     decreases tickets.count(count => is_odd(count))
 
     partner = pairing.inner[edge] else never
@@ -206,15 +239,15 @@ spec fn Pairing.is_for(self, tickets: [Int]) -> Bool {
       partner is some(other)
         and other < tickets.size
         and @inner[other] == edge
-        and is_odd(tickets[other]) == is_odd(tickets[edge])
-        and (other != edge or not is_odd(tickets[edge]))
+        and (tickets[other] - tickets[edge]) % 2 == 0
+        and (other != edge or tickets[edge] % 2 == 0)
     }
 }
 
 // Whether all that has changed is that some odd edges went up or down by one, and as many each way.
 spec fn is_partly_rounded(before: [Int], after: [Int]) -> Bool {
   after.size == before.size and after.sum() == before.sum() and every edge, count in before {
-    after[edge] == count or (is_odd(count) and (after[edge] - count).abs() == 1)
+    after[edge] == count or (count % 2 != 0 and (after[edge] - count).abs() == 1)
   }
 }
 
