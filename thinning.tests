@@ -468,9 +468,36 @@ test "the steady draw keeps a typical place within 2.5%, and larger cuts close t
   expect mean_error(draws, :node) <= 0.025
   expect largest_promise(graph, traffic_budget) <= 0.25
   expect mean_error(draws, :random_half) <= 0.015
-
-  // Partners that followed the places' numbers would show here, and not in the random halves.
   expect mean_error_by_remainder(graph, draws, 2) <= 0.015
+}
+
+// The largest eigenvalue of the change in the edges' weights, found by repeated multiplication. A
+// cut can only be far off if this is large, even one that no random half resembles.
+fn strongest_pattern(graph: Graph, thinned: Thinned) -> F64 {
+  changes = thinned.edges + graph.edges.map(edge => Edge { ..edge, weight: -edge.weight })
+  var rng = random.new(1), length = 0.0
+  var pattern = List.filled_by(graph.node_count, _ => rng.normal())
+  for _ in 0..50 {
+    var next = List.filled(graph.node_count, 0.0)
+    for edge in changes {
+      next[edge.a] += edge.weight * pattern[edge.b]
+      next[edge.b] += edge.weight * pattern[edge.a]
+    }
+
+    length = next.sum(part => part * part).sqrt()
+    pattern = next.map(part => part / length)
+  }
+
+  length
+}
+
+test "among equal edges, the steady draw leaves no stronger pattern than the ordinary one" {
+  // Each edge outside the first forest has a chance of a half.
+  graph = Graph.new(place_count, Traffic.equal.edges())
+  budget = 399 + (graph.edges.size - 399) / 2
+  seed = u64(each(1, 2))
+  expect strongest_pattern(graph, Draw.steady.seeded(seed, graph, budget))
+    <= 1.1 * strongest_pattern(graph, thin_with(seed, graph, budget))
 }
 
 test "in four towns, the steady draw keeps a typical place within 4%, and a town within 1%" {
