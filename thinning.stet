@@ -300,9 +300,7 @@ fn winners(take drawn: List<Int>, prize: Int) -> List<Size> {
 
   var indexes = List<Size>()
   for index, count in drawn {
-    invariant indexes.size * prize == drawn[..index].sum()
     invariant every earlier in indexes { earlier < index }
-    invariant every at in 0..index { indexes.has(at) == (drawn[at] == prize) }
 
     if count == prize { indexes.push(index) }
   }

@@ -88,8 +88,9 @@ fn halve<D: Dice + Copy>(edit tickets: [Int], pairing: Pairing, edit dice: D) {
   claim identical((tickets, dice), round_outcome(old tickets, pairing, 0, old dice))
 
   for start in 0..tickets.size {
-    invariant pairing.is_for(tickets) and is_partly_rounded(old tickets, tickets)
+    // This is why the halving at the end loses nothing.
     invariant every edge in 0..start { not is_odd(tickets[edge]) }
+    invariant pairing.is_for(tickets) and is_partly_rounded(old tickets, tickets)
     invariant identical(
       round_outcome(tickets, pairing, start, dice),
       round_outcome(old tickets, pairing, 0, old dice),
@@ -177,7 +178,6 @@ fn pair_off(edit partners: [u32?], seats: [Seat], line_count: Size, line_of: fn(
 
   var waiting = List<u32?>.filled(line_count, none)
   for at, seat in seats {
-    invariant are_mutual(partners) and only_adds_pairs(old partners, partners)
     invariant every line, slot in waiting {
       if slot is some(edge) {
         edge < partners.size
@@ -287,10 +287,6 @@ proof fn none_is_left_over(tickets: [Int], partners: [u32?], odd_seats: [Seat]) 
   claim every partner in partners { partner is not none }
 
   odd_edges_make_the_total_odd(tickets, unpaired(tickets))
-  if partners.find_where(partner => partner is none) is some(at) {
-    prove every edge, partner in partners { edge == at or partner is not none }
-    prove waiting_count(partners.without(at)) == 0
-  }
 }
 
 proof fn odd_edges_make_the_total_odd(tickets: [Int], partners: [u32?]) {

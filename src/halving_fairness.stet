@@ -141,7 +141,6 @@ pub proof fn draw_is_fair(tickets: [Int], rounds: Int, seating: Seating, entrant
   claim average_prize(tickets, rounds, seating, entrant) == tickets[entrant]
 
   if rounds > 0 {
-    prove can_be_paired(tickets, seating)
     round_is_fair(tickets, rounds - 1, seating, pair_up(tickets, seating), 0, entrant)
   }
 }

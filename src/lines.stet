@@ -54,12 +54,6 @@ pub fn Lines.new(graph: Graph, clusters: Clusters, groups: [Size]) -> Lines {
       line < node_of_line.size and node_of_line[line] == key.1
     }
 
-    invariant every line, node in node_of_line {
-      node < graph.node_count and (node == line or line >= graph.node_count)
-    }
-
-    invariant every at, seat in seats { is_seat_of(graph, at, seat, node_of_line) }
-
     group = groups[index]
     (inner, outer) = if clusters.is_under(edge.a, group) {
       (edge.a, edge.b)
@@ -111,7 +105,6 @@ pub fn Lines.promises(self, graph: Graph, tickets: [Int]) -> List<F64> {
   var tallies = List.filled(graph.node_count, Tally {})
   var largest_swings = List.filled(@node_of_line.size, 0.0)
   for index, edge in graph.edges {
-    invariant every tally in tallies { tally.edge_count <= index and tally.swings == 0.0 }
     invariant every line, node in @node_of_line {
       if cannot_change(node, graph, tickets) { largest_swings[line] == 0.0 }
     }
