@@ -73,8 +73,9 @@ pub fn thin(graph: Graph, budget: Int, edit rng: Rng) -> Thinned fails BudgetToo
   odds = Odds(graph, budget)
   var drawn = copy odds.tickets
   lottery.draw(edit drawn, certain, odds.groups, edit rng)
+  spec drawn_odds = odds
   thinned = keep(graph, odds, winners(drawn, certain), edit rng)
-  proof draw_was_fair(odds, old rng, thinned)
+  proof draw_was_fair(drawn_odds, old rng, thinned)
   thinned
 }
 
@@ -103,14 +104,13 @@ pub fn thin_steadily(graph: Graph, budget: Int, edit rng: Rng) -> Thinned fails 
   seating = odds.seating(graph)
   var drawn = copy odds.tickets
   halving.draw(edit drawn, ticket_bits, seating, edit rng)
-  thinned = keep(graph, odds, winners(drawn, 1), edit rng)
   prove every index, count in odds.tickets {
     halving.average_prize(odds.tickets, 32, seating, index) == count
   } by {
     halving.draw_is_fair(odds.tickets, 32, seating, index)
   }
 
-  thinned
+  keep(graph, odds, winners(drawn, 1), edit rng)
 }
 
 // For each node, the most that `thin_steadily` can put its weight off with this budget, either way
@@ -182,7 +182,7 @@ pub fn budget_for(graph: Graph, tolerance: F64) -> Size fails InvalidTolerance {
 }
 
 // Makes the smaller graph from the edges that won a draw, and tries cuts on it.
-fn keep(graph: Graph, odds: Odds, take sources: List<Size>, edit rng: Rng) -> Thinned {
+fn keep(graph: Graph, take odds: Odds, take sources: List<Size>, edit rng: Rng) -> Thinned {
   proved require odds.are_for(graph), sources.size <= graph.edges.size
   proved require every index in sources { index < graph.edges.size }
   proved require every at in 1..sources.size { sources[at - 1] < sources[at] }
@@ -192,16 +192,18 @@ fn keep(graph: Graph, odds: Odds, take sources: List<Size>, edit rng: Rng) -> Th
 
   claim never panics
   claim terminates
-  claim result.sources == old sources and has_chances_of(odds, result)
+  claim result.sources == old sources and has_chances_of(old odds, result)
   claim gives_every_edge_a_chance(graph, result) and has_only_scaled_originals(graph, result)
   claim has_same_components(graph, result) and keeps_bridges(graph, result)
   claim reports_real_errors(graph, result)
 
-  chances = odds.tickets.map(count => chance_of(count))
+  // Taking the odds apart lets their lists be freed before the cuts, which need the most memory.
+  Odds { tickets, clusters, .. } = take odds
+  chances = tickets.map(count => chance_of(count))
   edges = sources.map(index => scaled_up(graph.edges[index], chances[index]))
-  trial_cuts = cuts.try_cuts(graph, edges, odds.clusters.smaller_sides(), edit rng)
+  trial_cuts = cuts.try_cuts(graph, edges, clusters.smaller_sides(), edit rng)
   thinned = Thinned { edges, sources, chances, trial_cuts }
-  proof forest_is_enough(graph, odds.is_required, thinned)
+  proof forest_is_enough(graph, (old odds).is_required, thinned)
   thinned
 }
 
