@@ -14,8 +14,8 @@ import ./src/clusters { Clusters }
 import ./src/cuts
 import ./src/forests { first_forest, forest_crosses, heaviest_first, lists_every_edge, peel }
 import ./src/graphs
-import ./src/halving { Seating }
-import ./src/lines { Lines, cannot_change }
+import ./src/halving
+import ./src/lines { Lines, Lineup, cannot_change, in_graph_order, lists_each_once }
 import ./src/lottery
 
 pub type Edge = graphs.Edge
@@ -94,23 +94,29 @@ pub fn thin_steadily(graph: Graph, budget: Int, edit rng: Rng) -> Thinned fails 
   claim if succeeds { keeps_bridges(graph, result) }
   claim if succeeds { has_chances_of(Odds(graph, budget), result) }
   claim if succeeds {
-    is_a_fair_steady_draw(Odds(graph, budget), Odds(graph, budget).seating(graph), old rng, result)
+    is_a_fair_steady_draw(Odds(graph, budget).line_up(graph), old rng, result)
   }
 
   claim if succeeds { reports_real_errors(graph, result) }
   claim if fails { identical(rng, old rng) }
 
   odds = Odds(graph, budget)
-  seating = odds.seating(graph)
-  var drawn = copy odds.tickets
-  halving.draw(edit drawn, ticket_bits, seating, edit rng)
-  prove every index, count in odds.tickets {
-    halving.average_prize(odds.tickets, 32, seating, index) == count
+  lineup = odds.line_up(graph)
+  var drawn = copy lineup.tickets
+  halving.draw(edit drawn, ticket_bits, lineup.seating, edit rng)
+  prove every place, count in lineup.tickets {
+    halving.average_prize(lineup.tickets, 32, lineup.seating, place) == count
   } by {
-    halving.draw_is_fair(odds.tickets, 32, seating, index)
+    halving.draw_is_fair(lineup.tickets, 32, lineup.seating, place)
   }
 
-  keep(graph, odds, winners(drawn, 1), edit rng)
+  sources = winners(in_graph_order(drawn, lineup.order), 1)
+  prove every place, index in lineup.order {
+    sources.has(index) == (drawn[place] == 1)
+      and (odds.tickets[index] != certain or drawn[place] == 1)
+  }
+
+  keep(graph, odds, sources, edit rng)
 }
 
 // For each node, the most that `thin_steadily` can put its weight off with this budget, either way
@@ -245,10 +251,10 @@ fn Odds.new(graph: Graph, budget: Int) -> Odds fails BudgetTooSmall {
   Odds { is_required, tickets, groups, clusters }
 }
 
-fn Odds.seating(self, graph: Graph) -> Seating {
+fn Odds.line_up(self, graph: Graph) -> Lineup {
   proved require @are_for(graph)
 
-  Lines(graph, @clusters, @groups).seating(graph, @tickets)
+  Lines(graph, @clusters, @groups).line_up(graph, @tickets)
 }
 
 // How replaceable each edge is, which is the same for any budget.
@@ -358,11 +364,14 @@ spec fn is_a_fair_draw(odds: Odds, rng: Rng, thinned: Thinned) -> Bool {
 }
 
 // The same, for the rounds of halving in the steady draw.
-spec fn is_a_fair_steady_draw(odds: Odds, seating: Seating, rng: Rng, thinned: Thinned) -> Bool {
-  lottery.can_be_drawn(odds.tickets, 1 << 32) and every index, chance in thinned.chances {
-    thinned.sources.has(index) == (halving.outcome(odds.tickets, 32, seating, rng).get(index) == 1)
-      and is_fraction(chance, halving.average_prize(odds.tickets, 32, seating, index))
-  }
+spec fn is_a_fair_steady_draw(lineup: Lineup, rng: Rng, thinned: Thinned) -> Bool {
+  Lineup { order, tickets, seating } = lineup
+  lottery.can_be_drawn(tickets, 1 << 32)
+    and lists_each_once(order, thinned.chances.size)
+    and every place, index in order {
+      thinned.sources.has(index) == (halving.outcome(tickets, 32, seating, rng).get(place) == 1)
+        and is_fraction(thinned.chances[index], halving.average_prize(tickets, 32, seating, place))
+    }
 }
 
 // Whether `chance` is this many out of 2^32. An F64 holds that with no rounding.

@@ -15,35 +15,27 @@ import ./graphs { max_size }
 import ./lottery { Dice, can_be_drawn, rolled }
 
 // An edge's places. All the edges of an inner line have to be in the same group.
-pub data Seat { edge: u32, inner_line: u32, group: u32, outer_line: u32 }
+pub data Seat { inner_line: u32, group: u32, outer_line: u32 }
 
-// The seats are in the order that the edges stand in their lines. Lines and groups are numbered
-// from 0, and below `line_count`.
+// There's a seat for each edge, and the edges stand in their lines in that order. Lines and groups
+// are numbered from 0, and below `line_count`.
 pub data Seating { seats: List<Seat>, line_count: Size }
 
-// Whether each edge has just one seat, in lines that exist.
 pub spec fn Seating.is_for(self, edge_count: Int) -> Bool {
   @seats.size == edge_count
     and edge_count <= max_size
     and @line_count <= 2 * max_size
-    and @seats.all_distinct(seat => seat.edge)
-    and (every edge in 0..edge_count {
-      any seat in @seats { seat.edge == edge }
-    })
-    and every seat in @seats { seat.fits(edge_count, @line_count) }
-}
-
-spec fn Seat.fits(self, edge_count: Int, line_count: Int) -> Bool {
-  @edge < edge_count
-    and @inner_line < line_count
-    and @group < line_count
-    and @outer_line < line_count
+    and every seat in @seats {
+      seat.inner_line < @line_count and seat.group < @line_count and seat.outer_line < @line_count
+    }
 }
 
 // Each edge's partner, or none while it's waiting for one. An even edge is its own.
 type Partners = List<u32?>
 
-type Pairing { inner: Partners, outer: Partners }
+// `next` is the outer partner of each edge's inner one. Going around a ring mostly waits for
+// memory, and with this it waits once for each two edges.
+type Pairing { inner: Partners, next: List<u32> }
 
 // Takes each edge's tickets, out of 2^rounds, and leaves it with 1 if it's kept, or else with 0.
 // The tickets have to add up to a whole number of winners.
@@ -118,32 +110,17 @@ fn pair_up(tickets: [Int], seating: Seating) -> Pairing {
   claim terminates
   claim result.is_for(tickets)
 
-  odd_seats = seats_of_odd_edges(tickets, seating)
+  Seating { seats, line_count } = seating
   var inner = unpaired(tickets), outer = unpaired(tickets)
-  pair_off(edit inner, odd_seats, seating.line_count, seat => seat.inner_line)
-  pair_off(edit inner, odd_seats, seating.line_count, seat => seat.group)
-  pair_off(edit inner, odd_seats, 1, _ => 0)
-  pair_off(edit outer, odd_seats, seating.line_count, seat => seat.outer_line)
-  pair_off(edit outer, odd_seats, 1, _ => 0)
-  proof none_is_left_over(tickets, inner, odd_seats)
-  proof none_is_left_over(tickets, outer, odd_seats)
-  Pairing { inner, outer }
-}
-
-fn seats_of_odd_edges(tickets: [Int], seating: Seating) -> List<Seat> {
-  proved require seating.is_for(tickets.size)
-
-  claim never panics
-  claim terminates
-  claim result.all_distinct(seat => seat.edge)
-  claim every seat in result { seat.fits(tickets.size, seating.line_count) }
-  claim every edge, count in tickets {
-    if is_odd(count) {
-      any seat in result { seat.edge == edge }
-    }
-  }
-
-  seating.seats.filter(seat => is_odd(tickets[seat.edge]))
+  pair_off(edit inner, seats, line_count, seat => seat.inner_line)
+  pair_off(edit inner, seats, line_count, seat => seat.group)
+  pair_off(edit inner, seats, 1, _ => 0)
+  pair_off(edit outer, seats, line_count, seat => seat.outer_line)
+  pair_off(edit outer, seats, 1, _ => 0)
+  proof none_is_left_over(tickets, inner)
+  proof none_is_left_over(tickets, outer)
+  next = inner.map(partner => outer[partner else never] else never)
+  Pairing { inner, next }
 }
 
 fn unpaired(tickets: [Int]) -> Partners {
@@ -161,43 +138,35 @@ fn unpaired(tickets: [Int]) -> Partners {
 
 // Pairs each edge that has no partner yet with the next one in its line.
 fn pair_off(edit partners: [u32?], seats: [Seat], line_count: Size, line_of: fn(Seat) -> u32) {
-  proved require are_mutual(partners), seats.all_distinct(seat => seat.edge)
-  proved require line_count <= 2 * max_size
-  proved require every seat in seats { seat.edge < partners.size and line_of(seat) < line_count }
+  proved require are_mutual(partners), partners.size == seats.size, seats.size <= max_size
+  proved require line_count <= 2 * max_size, every seat in seats { line_of(seat) < line_count }
 
   claim never panics
   claim terminates
   claim are_mutual(partners) and only_adds_pairs(old partners, partners)
-  claim if line_count == 1 {
-    every later in 0..seats.size {
-      every earlier in 0..later {
-        partners[seats[earlier].edge] is not none or partners[seats[later].edge] is not none
-      }
-    }
-  }
+  claim if line_count == 1 { has_one_waiting_at_most(partners) }
 
   var waiting = List<u32?>.filled(line_count, none)
-  for at, seat in seats {
+  for edge, seat in seats {
+    invariant are_mutual(partners) and only_adds_pairs(old partners, partners)
     invariant every line, slot in waiting {
-      if slot is some(edge) {
-        edge < partners.size
-          and partners[edge] is none
-          and any done in seats[..at] { done.edge == edge and line_of(done) == line }
+      if slot is some(earlier) {
+        earlier < edge and partners[earlier] is none and line_of(seats[earlier]) == line
       }
     }
 
-    invariant every done in seats[..at] {
-      if partners[done.edge] is none { waiting[line_of(done)] == done.edge }
+    invariant every earlier in 0..edge {
+      if partners[earlier] is none { waiting[line_of(seats[earlier])] == earlier }
     }
 
-    if partners[seat.edge] is not none { continue }
+    if partners[edge] is not none { continue }
     line = line_of(seat)
     if waiting[line] is some(earlier) {
-      partners[earlier] = seat.edge
-      partners[seat.edge] = earlier
+      partners[earlier] = u32(edge)
+      partners[edge] = earlier
       waiting[line] = none
     } else {
-      waiting[line] = seat.edge
+      waiting[line] = u32(edge)
     }
   }
 }
@@ -225,7 +194,7 @@ fn round_ring(edit tickets: [Int], pairing: Pairing, start: Size, change: Int) {
     partner = pairing.inner[edge] else never
     tickets[edge] += change
     tickets[partner] -= change
-    edge = pairing.outer[partner] else never
+    edge = pairing.next[edge]
   }
 }
 
@@ -233,8 +202,8 @@ fn round_ring(edit tickets: [Int], pairing: Pairing, start: Size, change: Int) {
 // the rounding, so no claim depends on which they are.
 spec fn Pairing.is_for(self, tickets: [Int]) -> Bool {
   @inner.size == tickets.size
-    and @outer.size == tickets.size
-    and (every partner in @outer { partner is some(other) and other < tickets.size })
+    and @next.size == tickets.size
+    and (every edge in @next { edge < tickets.size })
     and every edge, partner in @inner {
       partner is some(other)
         and other < tickets.size
@@ -267,22 +236,16 @@ spec fn only_adds_pairs(before: [u32?], after: [u32?]) -> Bool {
 
 spec fn waiting_count(partners: [u32?]) -> Int { partners.count(partner => partner is none) }
 
-// The total is even, so an odd edge can't be the only one that's still waiting.
-proof fn none_is_left_over(tickets: [Int], partners: [u32?], odd_seats: [Seat]) {
-  require tickets.size <= max_size, tickets.sum() % 2 == 0
-  require only_adds_pairs(unpaired(tickets), partners)
-  require every seat in odd_seats { seat.edge < tickets.size }
-  require every edge, count in tickets {
-    if is_odd(count) {
-      any seat in odd_seats { seat.edge == edge }
-    }
+spec fn has_one_waiting_at_most(partners: [u32?]) -> Bool {
+  every later in 0..partners.size {
+    every earlier in 0..later { partners[earlier] is not none or partners[later] is not none }
   }
+}
 
-  require every later in 0..odd_seats.size {
-    every earlier in 0..later {
-      partners[odd_seats[earlier].edge] is not none or partners[odd_seats[later].edge] is not none
-    }
-  }
+// The total is even, so an odd edge can't be the only one that's still waiting.
+proof fn none_is_left_over(tickets: [Int], partners: [u32?]) {
+  require tickets.size <= max_size, tickets.sum() % 2 == 0
+  require only_adds_pairs(unpaired(tickets), partners), has_one_waiting_at_most(partners)
 
   claim every partner in partners { partner is not none }
 

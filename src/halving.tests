@@ -8,13 +8,11 @@ fn completed(tickets: [Int], rounds: Size) -> List<Int> {
 
 // Each group has two inner lines.
 fn random_seating(edge_count: Size, line_count: Size, edit rng: Rng) -> Seating {
-  var seats = List.filled_by(edge_count, edge => {
+  seats = List.filled_by(edge_count, _ => {
     inner_line = u32(rng.below(line_count))
-    outer_line = u32(rng.below(line_count))
-    Seat { edge: u32(edge), inner_line, group: inner_line / 2, outer_line }
+    Seat { inner_line, group: inner_line / 2, outer_line: u32(rng.below(line_count)) }
   })
 
-  rng.shuffle(edit seats)
   Seating { seats, line_count }
 }
 
@@ -23,8 +21,8 @@ fn expect_even_spread(start: [Int], rounds: Size, seating: Seating, drawn: [Int]
   expect drawn.all(count => count == 0 or count == 1) and drawn.sum() * whole == start.sum()
 
   var inner = List.filled(seating.line_count, 0), outer = copy inner, groups = copy inner
-  for seat in seating.seats {
-    gain = drawn[seat.edge] * whole - start[seat.edge]
+  for edge, seat in seating.seats {
+    gain = drawn[edge] * whole - start[edge]
     inner[seat.inner_line] += gain
     outer[seat.outer_line] += gain
     groups[seat.group] += gain
@@ -87,7 +85,7 @@ test "each group and each front of a line gets the winners that it can expect, r
 
 test "each ring has a coin of its own" {
   seats = List<u32>.filled_by(4, edge => u32(edge)).map(edge => {
-    Seat { edge, inner_line: edge / 2, group: 0, outer_line: edge / 2 }
+    Seat { inner_line: edge / 2, group: 0, outer_line: edge / 2 }
   })
 
   all = outcomes([4, 4, 4, 4], Seating { seats, line_count: 2 }, [])

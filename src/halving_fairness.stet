@@ -129,7 +129,7 @@ spec fn after_ring(tickets: [Int], pairing: Pairing, edge: Int, change: Int) -> 
   next = tickets
     .with_item_at(edge, tickets[edge] + change)
     .with_item_at(partner, tickets[partner] - change)
-  after_ring(next, pairing, pairing.outer[partner] else never, change)
+  after_ring(next, pairing, pairing.next[edge], change)
 }
 
 // Each edge is kept exactly as often as its tickets say.
@@ -205,7 +205,7 @@ proof fn ring_is_fair(heads: [Int], tails: [Int], pairing: Pairing, edge: Int, e
       heads.with_item_at(edge, heads[edge] + 1).with_item_at(partner, heads[partner] - 1),
       tails.with_item_at(edge, tails[edge] - 1).with_item_at(partner, tails[partner] + 1),
       pairing,
-      pairing.outer[partner] else never,
+      pairing.next[edge],
       entrant,
     )
   }

@@ -28,8 +28,7 @@ pub spec fn Lines.are_for(self, graph: Graph) -> Bool {
 }
 
 spec fn is_seat_of(graph: Graph, index: Int, seat: Seat, node_of_line: [Size]) -> Bool {
-  seat.edge == index
-    and index < graph.edges.size
+  index < graph.edges.size
     and seat.group < 2 * graph.node_count
     and seat.inner_line < node_of_line.size
     and seat.outer_line < node_of_line.size
@@ -63,11 +62,15 @@ pub fn Lines.new(graph: Graph, clusters: Clusters, groups: [Size]) -> Lines {
 
     inner_line = inner_lines.get_or_insert((group, inner), u32(node_of_line.size))
     if inner_line == node_of_line.size { node_of_line.push(inner) }
-    seats.push(Seat { edge: u32(index), inner_line, group: u32(group), outer_line: u32(outer) })
+    seats.push(Seat { inner_line, group: u32(group), outer_line: u32(outer) })
   }
 
   Lines { seats, node_of_line }
 }
+
+// The edges in the order that they stand in their lines, with their tickets and seats in that order
+// too. That puts partners near each other in memory, which makes a large draw much faster.
+pub data Lineup { order: List<Size>, tickets: List<Int>, seating: Seating }
 
 // Puts the largest swings at the front of each line, so that an edge's partners swing about as much
 // as it does.
@@ -75,19 +78,48 @@ pub fn Lines.new(graph: Graph, clusters: Clusters, groups: [Size]) -> Lines {
 // Ties are scrambled, in the same way each time. In the order that edges are usually listed, every
 // line would pair the same nodes, and the kept edges would form a pattern that the graph doesn't
 // have.
-pub fn Lines.seating(self, graph: Graph, tickets: [Int]) -> Seating {
+pub fn Lines.line_up(self, graph: Graph, tickets: [Int]) -> Lineup {
   proved require @are_for(graph), tickets.size == graph.edges.size
 
   claim never panics
   claim terminates
-  claim result.is_for(graph.edges.size)
+  claim lists_each_once(result.order, tickets.size) and result.seating.is_for(tickets.size)
+  claim result.tickets == result.order.map(index => tickets[index])
+  claim result.tickets.sum() == tickets.sum()
 
   keys =
     List.filled_by(tickets.size, index => descending(swing(graph.edges[index], tickets[index])))
-  var seats = copy @seats, rng = random.new(0)
-  rng.shuffle(edit seats)
-  seats.sort_by_int(seat => keys[seat.edge])
-  Seating { seats, line_count: max(@node_of_line.size, 2 * graph.node_count) }
+  var order = List<Size>.filled_by(tickets.size, index => index), rng = random.new(0)
+  spec indexes = order
+  rng.shuffle(edit order)
+  order.sort_by_int(index => keys[index])
+  proof permutation_distinct(order, indexes, index => index)
+  proof order_keeps_the_sum(order, tickets)
+
+  line_count = max(@node_of_line.size, 2 * graph.node_count)
+  seating = Seating { seats: order.map(index => @seats[index]), line_count }
+  Lineup { tickets: order.map(index => tickets[index]), order, seating }
+}
+
+// Puts a list that's in a lineup's order back in the graph's.
+pub fn in_graph_order(counts: [Int], order: [Size]) -> List<Int> {
+  proved require lists_each_once(order, counts.size)
+
+  claim never panics
+  claim terminates
+  claim result.size == counts.size and result.sum() == counts.sum()
+  claim every place, index in order { result[index] == counts[place] }
+
+  var restored = List.filled(counts.size, 0)
+  for place, index in order {
+    invariant every earlier in 0..place { restored[order[earlier]] == counts[earlier] }
+
+    restored[index] = counts[place]
+  }
+
+  proof order_keeps_the_sum(order, restored)
+  prove order.map(index => restored[index]) == counts
+  restored
 }
 
 // Returns the most that each node's weight can be off after a draw, as a fraction.
@@ -164,4 +196,24 @@ pub spec fn cannot_change(node: Int, graph: Graph, tickets: [Int]) -> Bool {
       tickets.get(index) == 1 << 32 or edge.weight == 0.0 or edge.a == edge.b
     }
   }
+}
+
+pub spec fn lists_each_once(order: [Size], count: Int) -> Bool {
+  order.size == count
+    and order.all_distinct(index => index)
+    and (every index in order { index < count })
+    and (every index in 0..count { order.has(index) })
+    and is_permutation(order.map(index => Int(index)), range_list(0, count))
+}
+
+proof fn order_keeps_the_sum(order: [Size], counts: [Int]) {
+  require lists_each_once(order, counts.size)
+
+  claim order.map(index => counts[index]).sum() == counts.sum()
+
+  permutation_sum(
+    order.map(index => Int(index)),
+    range_list(0, counts.size),
+    index => counts.get(index) else 0,
+  )
 }

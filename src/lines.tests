@@ -28,12 +28,13 @@ test "an edge stands in a line at each end, and a node has few lines" (sample: S
   }
 }
 
-fn error_at(node: Int, graph: Graph, tickets: [Int], seating: Seating, rolls: [Int]) -> F64 {
-  var drawn = copy tickets, dice = LoadedDice { rolls }, kept = List<Edge>()
-  halving.draw(edit drawn, ticket_bits, seating, edit dice)
-  for index, edge in graph.edges {
-    if drawn[index] == 1 {
-      kept.push(Edge { ..edge, weight: edge.weight / chance_of(tickets[index]) })
+fn error_at(node: Int, graph: Graph, lineup: Lineup, rolls: [Int]) -> F64 {
+  var drawn = copy lineup.tickets, dice = LoadedDice { rolls }, kept = List<Edge>()
+  halving.draw(edit drawn, ticket_bits, lineup.seating, edit dice)
+  for place, index in lineup.order {
+    edge = graph.edges[index]
+    if drawn[place] == 1 {
+      kept.push(Edge { ..edge, weight: edge.weight / chance_of(lineup.tickets[place]) })
     }
   }
 
@@ -49,7 +50,7 @@ test "a search for the worst coins can't break a node's promise" (seed: u64) {
   shares = graph.edges.map(_ => 0.1 + rng.float())
   tickets = allot(shares, is_required, smallest_budget(is_required) + rng.below(40))
   lines = lines_of(graph)
-  seating = lines.seating(graph, tickets)
+  lineup = lines.line_up(graph, tickets)
   node = rng.below(graph.node_count)
   promise = lines.promises(graph, tickets)[node]
 
@@ -57,7 +58,7 @@ test "a search for the worst coins can't break a node's promise" (seed: u64) {
   for _ in 0..100 {
     from = rng.below(rolls.size)
     tried = List.filled_by(rolls.size, at => if at < from { rolls[at] } else { rng.below(2) })
-    error = error_at(node, graph, tickets, seating, tried)
+    error = error_at(node, graph, lineup, tried)
     expect error <= promise
     if error >= worst {
       rolls = tried
