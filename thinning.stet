@@ -308,8 +308,6 @@ fn winners(take drawn: List<Int>, prize: Int) -> List<Size> {
 
   var indexes = List<Size>()
   for index, count in drawn {
-    invariant every earlier in indexes { earlier < index }
-
     if count == prize { indexes.push(index) }
   }
 

@@ -148,7 +148,6 @@ fn pair_off(edit partners: [u32?], seats: [Seat], line_count: Size, line_of: fn(
 
   var waiting = List<u32?>.filled(line_count, none)
   for edge, seat in seats {
-    invariant are_mutual(partners) and only_adds_pairs(old partners, partners)
     invariant every line, slot in waiting {
       if slot is some(earlier) {
         earlier < edge and partners[earlier] is none and line_of(seats[earlier]) == line

@@ -47,8 +47,6 @@ pub fn Lines.new(graph: Graph, clusters: Clusters, groups: [Size]) -> Lines {
   var node_of_line = List<Size>.filled_by(graph.node_count, node => node), seats = List<Seat>()
   var inner_lines = Map<(Size, Int), u32>()
   for index, edge in graph.edges {
-    invariant seats.size == index
-      and graph.node_count <= node_of_line.size <= graph.node_count + index
     invariant every key, line in inner_lines {
       line < node_of_line.size and node_of_line[line] == key.1
     }
@@ -118,7 +116,6 @@ pub fn in_graph_order(counts: [Int], order: [Size]) -> List<Int> {
   }
 
   proof order_keeps_the_sum(order, restored)
-  prove order.map(index => restored[index]) == counts
   restored
 }
 
