@@ -30,6 +30,9 @@ fn main() {
 |-|-|
 | `Graph.new(node_count, edges)` | Checks an undirected graph whose nodes are numbered from 0. Loops, repeated edges and weights of 0 are fine. It fails with `InvalidGraph` for an unknown node, a weight that isn't from 0 to 1e289 (more could overflow when it's scaled up), or more than 2^30 nodes or edges. |
 | `thin(graph, budget, edit rng)` | Keeps exactly `budget` edges, or all of them if there are fewer. It fails with `BudgetTooSmall { needed }` if the budget can't hold a spanning forest and give the other edges a chance. One edge for each node is always accepted. |
+| `thin_steadily(graph, budget, edit rng)` | The same, with the same chances and refusals, but each node keeps very nearly its own weight. |
+| `promised_errors(graph, budget)` | For each node, the most that `thin_steadily` can put its weight off, either way and for any seed, where 0.1 means 10%. It refuses the same budgets. |
+| `budget_for(graph, tolerance)` | A budget at which no promise is over the tolerance. With one edge fewer, some promise would be, or the budget would be refused. It fails with `InvalidTolerance` if the tolerance is negative or not a number. |
 | `cut_weight(edges, side)` | Weighs a cut of your own, in either graph. |
 
 | In the result | What it is |
@@ -40,11 +43,50 @@ fn main() {
 | `trial_cuts` | The cuts around each node, around the clusters that were found, and around 16 random halves. Each has its `kind`, the nodes on its `side`, its `original` and `thinned` weights, and its `error`, where -0.1 means 10% too light. |
 | `worst_error()` | The size of the largest of those errors. |
 
-No size of error is promised, and a cut that wasn't tried may be further off. Errors shrink roughly with the square root of the budget, and single nodes usually have the largest. If they're too large, raise the budget. Don't draw again until they look good, since choosing among draws changes the expected weights.
+`thin` promises no size of error, and a cut that wasn't tried may be further off. Its errors shrink roughly with the square root of the budget, and single nodes usually have the largest. If they're too large, raise the budget or use the steady draw. Don't draw again until they look good, since choosing among draws changes the expected weights.
 
 Single nodes can be further off than if edges were dropped evenly, when the budget is barely more than an edge for each node.
 
 demo/main.stet thins the traffic of three towns, and compares that with dropping edges evenly. Run it with `stet run demo/main.stet`.
+
+### From a tolerance to a thinned graph
+```stet
+import random
+import graphs/thinning { Edge, Graph, budget_for, promised_errors, thin_steadily }
+
+fn main() {
+  // There's equal traffic between each two of 400 places.
+  var edges = List<Edge>()
+  for a in 0..400 {
+    for b in a + 1..400 { edges.push(Edge { a, b, weight: 1.0 }) }
+  }
+
+  graph = Graph.new(400, edges)
+  budget = budget_for(graph, 0.1)  // No place may be more than 10% off.
+  promises = promised_errors(graph, budget)
+  var rng = random.new(7)
+  thinned = thin_steadily(graph, budget, edit rng)
+
+  errors = thinned.trial_cuts[..400].map(cut => cut.error.abs())  // The first cuts are the nodes'.
+  Console.print("{thinned.edges.size} of {graph.edges.size} edges")  // 10381 of 79800 edges
+  Console.print("largest promise: {(promises.max() else 0.0).to_fixed(3)}")  // largest promise: 0.100
+  Console.print("largest error: {(errors.max() else 0.0).to_fixed(3)}")  // largest error: 0.041
+}
+```
+
+**Only single nodes are promised anything, and only in the steady draw.** A cut around two or more nodes has no limit. A node's weight is the cut around it, so loops don't count. Its promise covers the rounding in its trial cut's `error`, even for weights below 1e-308.
+
+A promise is the worst case, and a typical error is far smaller. It's 0 if each of the node's edges is certain, weighs nothing or is a loop. Otherwise it's the weight of one or a few of the node's kept edges, however nearly certain they are. So if a node has only a few dozen edges, a tolerance of 10% can take nearly all of the graph.
+
+### Which draw to choose
+Choose `thin_steadily` if the nodes' weights matter, as when you divide by them, or if you need a guarantee. Choose `thin` if only larger cuts matter and you want the speed, or to get the edges that a seed gave you before. For the same seed, the two keep different edges.
+
+| 400 places with equal traffic, thinned to 8,000 edges, over 20 seeds | `thin` | `thin_steadily` |
+|-|-|-|
+| A typical place's error | 8.6% | 1.2% |
+| The worst place's error | 71% | 6% |
+| The largest promise | none | 13% |
+| A typical random half's error | 0.9% | 0.8% |
 
 ## How it works
 1. It peels off spanning forests, heaviest edges first, until no edge is left (src/forests.stet). Nearly equal weights count as ties, whatever their unit, so the first forest may not be the very heaviest. It's always kept.
@@ -52,10 +94,12 @@ demo/main.stet thins the traffic of three towns, and compares that with dropping
 3. The rest of the budget becomes chances in proportion to those shares, up to 1 (src/chances.stet).
 4. Pivotal sampling picks exactly that many edges with exactly those chances (src/lottery.stet), and each one's weight is divided by its chance.
 
-A million edges take about 0.3 s, and ten million take 4 to 8 s and 0.8 GB, as measured by bench/main.stet. Each node costs about 170 bytes too, even if it has no edges, so number the nodes without large gaps.
+The steady draw differs only in step 4. It stands each node's edges in a few lines, by the weights that they'd have if they were kept (src/lines.stet). Then it rounds the chances one binary digit at a time, with neighbors in a line going opposite ways (src/halving.stet). That leaves each line off by less than its heaviest edge, and a node's promise adds those up. `budget_for` searches the budgets by bisection.
+
+For `thin`, a million edges take about 0.3 s, and ten million take 4 to 8 s and 0.8 GB, as measured by bench/main.stet. For a million, `promised_errors` takes about as long, `budget_for` 1 to 3 s and `thin_steadily` 1 to 4 s. Each node costs about 170 bytes too, even if it has no edges, so number the nodes without large gaps.
 
 ## What's proved
-For every graph, budget and seed, `thin` ends without a panic, unless memory runs out. It refuses exactly the budgets below nodes − components + 1, or below the number of edges if that's smaller, and `needed` is that number. A refused call takes no random numbers. Otherwise:
+For every graph, budget and seed, `thin` and `thin_steadily` both end without a panic, unless memory runs out, and they report the same chances. Each refuses exactly the budgets below nodes − components + 1, or below the number of edges if that's smaller, and `needed` is that number. A refused call takes no random numbers. Otherwise:
 - The result has exactly the original's connected components.
 - Each of its edges is a different one of the original's, with its weight divided by its reported chance. No edge's reported chance is 0.
 - Each edge's reported chance is exactly its chance of being kept, over all the rolls that the draw could have had. So its expected weight is its original weight, apart from the rounding of that division.
@@ -63,19 +107,25 @@ For every graph, budget and seed, `thin` ends without a panic, unless memory run
 - It has exactly as many edges as the budget, or as the original if that's fewer.
 - Each trial cut's two weights are the sums of the edges that cross it in the two graphs, each taken once, and its error is worked out from those. With two or more nodes, the trial cuts include each node and 16 halves.
 
+`promised_errors` and `budget_for` end without a panic too, and:
+- `promised_errors` refuses the same budgets as the draws, with the same `needed`. Otherwise it has a number for each node, which is 0 if each of the node's edges is certain, weighs nothing or is a loop. **That the steady draw keeps the promises is only tested.**
+- `budget_for` refuses just the tolerances that are negative or not a number. Its budget is accepted, is at most the number of edges, and has no promise over the tolerance. With one edge fewer, the budget is refused or some promise is over. An infinite tolerance gives the smallest budget that's accepted.
+
 It's also proved that `cut_weight` adds up just the edges that cross its cut, that `worst_error` is the largest of the errors' sizes if none is NaN, that `Graph.new` accepts just the graphs described above, and that none of these panics. In the order that the forests are peeled in, each edge comes before every lighter one of half its weight or less.
 
 ### Where the proofs stop
-- **The chances suppose that each roll of `Rng.below` is fair, and independent of the others.** A seeded generator only imitates that. src/fairness.stet describes the draw as a tree of duels twice, once to follow a generator's rolls and once to average over all of them. The real draw is proved equal to the first. That the two describe the same tree is for a reader to check, though a test also puts small draws through every possible roll.
+- **The chances suppose that each roll of `Rng.below` is fair, and independent of the others.** A seeded generator only imitates that. src/fairness.stet describes `thin`'s draw as a tree of duels twice, once to follow a generator's rolls and once to average over all of them, and src/halving_fairness.stet does the same for the steady draw's coins. Each real draw is proved equal to the first. That the two describe the same tree is for a reader to check, though a test also puts small draws through every possible roll.
 - **Floats round.** A trial cut's weights are proved to be sums in some order, so their last digits may differ from `cut_weight`'s. No bound on rounding is proved, and a weight below 1e-308 has so few digits that dividing it can be noticeably off.
 - **Stet's libraries are taken at their word,** including one claim about sorting that nothing proves.
 
-`stet add` notes three loops that may not end, since it doesn't use the claims. They're in src/clusters.stet, and are proved to end. Apart from the checks of its input, the package relies on no check at run time.
+`stet add` notes six loops that may not end, since it doesn't use the claims. They're all proved to end. Apart from the checks of its input, the package relies on no check at run time.
 
 ## What's only tested
-- **That cuts stay close.** The proofs would allow any chances that are above 0, keep a spanning forest and add up to the budget. The forests, shares and chances are compared with slow, plain versions (src/plain.tests), both alone and through `thin`. With up to 100,000 edges, the chances are also compared with exact fractions. Two clusters have to keep the number of edges between them that they can expect, rounded up or down. On one graph of uneven cliques, the errors are held to limits, and compared with an even coin's. They're also held to limits on several shapes of traffic among 400 places.
+- **That no node is further off than it was promised,** and that the promises are finite and not negative. The argument is at the top of src/lines.stet and src/halving.stet, and the prover hasn't checked it. Small draws go through every possible coin to check each line's count of winners, and a search looks for the worst coins for a node. The promises are also checked at every budget of generated graphs, on weights where rounding is most of the error, and on a million edges.
+- That the steady draw's errors and promises are small, and so the budgets for a tolerance. They're held to limits on six shapes of traffic among 400 places.
+- **That cuts stay close.** The proofs would allow any chances that are above 0, keep a spanning forest and add up to the budget. The forests, shares and chances are compared with slow, plain versions (src/plain.tests), both alone and through `thin`. With up to 100,000 edges, the chances are also compared with exact fractions. In both draws, two clusters have to keep the number of edges between them that they can expect, rounded up or down. On one graph of uneven cliques, the errors are held to limits, and compared with an even coin's. They're also held to limits on several shapes of traffic among 400 places.
 - That nearly equal weights count as ties. The proofs would allow a strict order. On generated graphs whose weights are within 1% of each other, no node may expect over twice the average number of edges.
 - That no edge is more than twice its share of a cut, on every cut of small graphs.
 - Which clusters are tried as cuts, against a plain version, and that each half of the nodes is equally likely, by counting thousands of them on small graphs.
 - That the weights and errors are finite, and that the sums are close to the exact ones.
-- Speed and size. test/large.sh thins graphs of a million edges, and the limit of 2^30 has never been run.
+- Speed and size. test/large.sh runs both draws, the promises and the search for a budget on graphs of a million edges, and allows each 10 s. The limit of 2^30 has never been run.
