@@ -4,7 +4,7 @@
 None.
 
 ## Rules that must always hold
-Rules 1 to 6 hold of both draws, the ordinary one and the steady one.
+Rules 1 to 6 and 8 hold of both draws, the ordinary one and the steady one. Pins never override a rule.
 1. Nodes that were connected are still connected, whatever the random numbers.
 2. I get no edge that I didn't supply, and none twice.
 3. An edge whose loss would split my graph is always kept, at its original weight.
@@ -12,19 +12,24 @@ Rules 1 to 6 hold of both draws, the ordinary one and the steady one.
 5. I never get more edges than my budget.
 6. The errors that I'm shown are the real errors of the graph that I got.
 7. Whatever the random numbers, the steady draw leaves no node further off than I was promised, even by the rounding in the error that I'm shown.
+8. Whatever the random numbers, every result has each edge that I pinned, at its original weight and with a chance of 1.
+9. With no pins, or an empty list of them, every answer is what it was before there were pins, and each seed keeps the same edges.
 
 ## Other rules that a user would notice
 - The budget is a limit, and it's used in full: the result has exactly that many edges, or all of them if the graph has fewer.
-- The components need a spanning forest, and any other edge needs some chance of being kept. So a budget below that forest's size, plus one if there are other edges, is refused, with the smallest budget that would do.
+- The components need a spanning forest, and any other edge needs some chance of being kept. So the smallest budget holds the pins, the fewest edges that make them span the components, and one more if there are other edges. Any less is refused, with the smallest budget that would do.
+- Any edge can be pinned, by its place in the graph's list, and takes one place in the budget. That pins no other edge between the same nodes. The order of the pins changes no answer, and nor do repeats.
+- A pin that isn't the place of an edge is refused, and the failure names the first such number in the caller's list.
+- Pins are kept as well as the first forest, and don't change how replaceable the other edges are judged to be. Only if the budget can't hold both, and a place for the rest, do edges of that forest stop being certain. Those are the lightest that the pins can stand in for, and as few as will do.
 - The package chooses the trial cuts, and the caller may add more.
 - The random numbers come as a `random.Rng` that the caller seeds.
 - Weights below 1e-308 are accepted, though they have too few digits to be scaled up truly: 5e-324 with a chance of 0.75 stays 5e-324.
-- The chances depend on the graph, the order of its edges and the budget, but not on the random numbers. Among ties, a fixed shuffle decides which are in the first forest.
-- Edges that are about as heavy, and about as replaceable, get about the same chance outside the first forest, whatever the weights' unit. The heaviest edge that's left ties with all those over two thirds of its weight, and with fewer and fewer of those down to a half.
-- A weight that's at least twice another is never its tie, however small they both are, and 0 is never the tie of a weight above 0. So a node whose edges are twice as heavy as all the others keeps one to each of its neighbors, as they're the first forest.
+- The chances depend on the graph, the order of its edges, the pins and the budget, but not on the random numbers. Among ties, a fixed shuffle decides which are in the first forest.
+- Edges that are about as heavy, and about as replaceable, get about the same chance outside the first forest and the pins, whatever the weights' unit. The heaviest edge that's left ties with all those over two thirds of its weight, and with fewer and fewer of those down to a half.
+- A weight that's at least twice another is never its tie, however small they both are, and 0 is never the tie of a weight above 0. So a node whose edges are twice as heavy as all the others keeps one to each of its neighbors, as they're the first forest, unless pins crowd them out of the budget.
 - A chance is a multiple of 2^-32, so a weight that would be 3 may come out as 3.000000001.
-- An edge of weight 0 still connects its ends. Unless it's in the first forest, it has almost no chance until the edges that weigh something are all certain. An edge that's less than 1e-200 of every cut that it crosses may be treated in the same way.
-- A loop crosses no cut, but it counts toward the budget. Its chance goes by its share of the weight at its node.
+- An edge of weight 0 still connects its ends. Unless it's pinned or in the first forest, it has almost no chance until the edges that weigh something are all certain. An edge that's less than 1e-200 of every cut that it crosses may be treated in the same way.
+- A loop crosses no cut, but it counts toward the budget. Unless it's pinned, its chance goes by its share of the weight at its node.
 - Two clusters keep as many of the edges between them as those edges' chances add up to, rounded up or down.
 - Where two clusters meet, the trial cut goes around the one with fewer nodes.
 - A trial cut that weighs nothing has an error of 0, and a graph with fewer than two nodes has no trial cuts.
