@@ -648,3 +648,30 @@ test "a tolerance that's negative or not a number is refused" {
 }
 
 expect "{InvalidTolerance {}}" == "a tolerance has to be a number that's 0 or more"
+
+// A hash of both draws, the promises and the budget for a tolerance.
+fn fingerprint(seed: u64, graph: Graph, budget: Int) -> u64 {
+  var numbers = promised_errors(graph, budget) + [F64(budget_for(graph, 0.5))]
+  for draw in Draw.all {
+    thinned = draw.seeded(seed, graph, budget)
+    numbers += thinned.sources.map(index => F64(index)) + thinned.chances
+    numbers += thinned.edges.map(edge => edge.weight) + thinned.trial_cuts.map(cut => cut.error)
+  }
+
+  var hash: u64 = 0
+  for number in numbers {
+    hash = (hash ^ (hash >> 32) ^ number.bits()) *% 0x100000001b3
+  }
+
+  hash
+}
+
+// Users rely on their seeds, so these numbers mustn't be updated to suit a change.
+test "with no pins, each seed gives the answers that it always has" {
+  expect fingerprint(1, lumpy_graph(1), 16) == 8538776575562103662
+  expect fingerprint(2, lumpy_graph(2), 25) == 7977815762793115649
+  expect fingerprint(3, lumpy_graph(3), 50) == 9155074680418063904
+  expect fingerprint(4, Graph.new(place_count, Traffic.equal.edges()), 8000) == 5320652062017064720
+  expect fingerprint(5, Graph.new(place_count, Traffic.four_towns.edges()), 400)
+    == 1500067437377342595
+}
