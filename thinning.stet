@@ -12,15 +12,17 @@ import random { Rng }
 import ./src/chances { allot, certain, chance_of, smallest_budget, ticket_bits }
 import ./src/clusters { Clusters }
 import ./src/cuts
-import ./src/forests { first_forest, forest_crosses, heaviest_first, lists_every_edge, peel }
+import ./src/forests { forest_crosses, heaviest_first, lists_every_edge, peel }
 import ./src/graphs
 import ./src/halving
 import ./src/lines { Lines, Lineup, cannot_change, in_graph_order, lists_each_once }
 import ./src/lottery
+import ./src/pins as pinning { checked_pins, required_edges }
 
 pub type Edge = graphs.Edge
 pub type Graph = graphs.Graph
 pub type InvalidGraph = graphs.InvalidGraph
+pub type NoSuchEdge = pinning.NoSuchEdge
 pub type CutKind = cuts.CutKind
 pub type TrialCut = cuts.TrialCut
 
@@ -65,18 +67,15 @@ pub fn thin(graph: Graph, budget: Int, edit rng: Rng) -> Thinned fails BudgetToo
   claim if succeeds { has_only_scaled_originals(graph, result) }
   claim if succeeds { has_same_components(graph, result) }
   claim if succeeds { keeps_bridges(graph, result) }
-  claim if succeeds { has_chances_of(Odds(graph, budget), result) }
-  claim if succeeds { is_a_fair_draw(Odds(graph, budget), old rng, result) }
+  claim if succeeds { has_chances_of(Odds(unpinned(graph), budget), result) }
+  claim if succeeds {
+    is_a_fair_draw(Odds(unpinned(graph), budget), old rng, result)
+  }
+
   claim if succeeds { reports_real_errors(graph, result) }
   claim if fails { identical(rng, old rng) }
 
-  odds = Odds(graph, budget)
-  var drawn = copy odds.tickets
-  lottery.draw(edit drawn, certain, odds.groups, edit rng)
-  spec drawn_odds = odds
-  thinned = keep(graph, odds, winners(drawn, certain), edit rng)
-  proof draw_was_fair(drawn_odds, old rng, thinned)
-  thinned
+  unpinned(graph).thin(budget, edit rng)
 }
 
 // Like `thin`, and with the same chances, but chooses the edges together so that each node keeps
@@ -92,31 +91,15 @@ pub fn thin_steadily(graph: Graph, budget: Int, edit rng: Rng) -> Thinned fails 
   claim if succeeds { has_only_scaled_originals(graph, result) }
   claim if succeeds { has_same_components(graph, result) }
   claim if succeeds { keeps_bridges(graph, result) }
-  claim if succeeds { has_chances_of(Odds(graph, budget), result) }
+  claim if succeeds { has_chances_of(Odds(unpinned(graph), budget), result) }
   claim if succeeds {
-    is_a_fair_steady_draw(Odds(graph, budget).line_up(graph), old rng, result)
+    is_a_fair_steady_draw(Odds(unpinned(graph), budget).line_up(graph), old rng, result)
   }
 
   claim if succeeds { reports_real_errors(graph, result) }
   claim if fails { identical(rng, old rng) }
 
-  odds = Odds(graph, budget)
-  lineup = odds.line_up(graph)
-  var drawn = copy lineup.tickets
-  halving.draw(edit drawn, ticket_bits, lineup.seating, edit rng)
-  prove every place, count in lineup.tickets {
-    halving.average_prize(lineup.tickets, 32, lineup.seating, place) == count
-  } by {
-    halving.draw_is_fair(lineup.tickets, 32, lineup.seating, place)
-  }
-
-  sources = winners(in_graph_order(drawn, lineup.order), 1)
-  prove every place, index in lineup.order {
-    sources.has(index) == (drawn[place] == 1)
-      and (odds.tickets[index] != certain or drawn[place] == 1)
-  }
-
-  keep(graph, odds, sources, edit rng)
+  unpinned(graph).thin_steadily(budget, edit rng)
 }
 
 // For each node, the most that `thin_steadily` can put its weight off with this budget, either way
@@ -129,12 +112,11 @@ pub fn promised_errors(graph: Graph, budget: Int) -> List<F64> fails BudgetTooSm
   claim if succeeds { result.size == graph.node_count }
   claim if succeeds {
     every node, promise in result {
-      if cannot_change(node, graph, Odds(graph, budget).tickets) { promise == 0.0 }
+      if cannot_change(node, graph, Odds(unpinned(graph), budget).tickets) { promise == 0.0 }
     }
   }
 
-  odds = Odds(graph, budget)
-  Lines(graph, odds.clusters, odds.groups).promises(graph, odds.tickets)
+  unpinned(graph).promised_errors(budget)
 }
 
 // The tolerance was negative, or not a number.
@@ -161,26 +143,76 @@ pub fn budget_for(graph: Graph, tolerance: F64) -> Size fails InvalidTolerance {
 
   claim if tolerance == F64.infinity() { succeeds and result == least_budget_for(graph) }
 
+  unpinned(graph).budget_for(tolerance)
+}
+
+// A graph with some edges that are always kept, at their original weights. Each takes one place in
+// the budget. Its methods do what the functions with the same names do for a graph with no pins.
+pub type PinnedGraph { pub readonly graph: read Graph, pub readonly pins: List<Size> }
+
+// Pins the edges with these indexes in `graph.edges`. Their order doesn't matter, nor do repeats.
+pub fn PinnedGraph.new(graph: Graph, indexes: [Int]) -> PinnedGraph fails NoSuchEdge {
+  PinnedGraph { graph, pins: checked_pins(graph, indexes) }
+}
+
+fn unpinned(graph: Graph) -> PinnedGraph { PinnedGraph { graph, pins: [] } }
+
+pub fn PinnedGraph.thin(self, budget: Int, edit rng: Rng) -> Thinned fails BudgetTooSmall {
+  odds = Odds(self, budget)
+  var drawn = copy odds.tickets
+  lottery.draw(edit drawn, certain, odds.groups, edit rng)
+  spec drawn_odds = odds
+  thinned = keep(@graph, odds, winners(drawn, certain), edit rng)
+  proof draw_was_fair(drawn_odds, old rng, thinned)
+  thinned
+}
+
+pub fn PinnedGraph.thin_steadily(self, budget: Int, edit rng: Rng) -> Thinned fails BudgetTooSmall {
+  odds = Odds(self, budget)
+  lineup = odds.line_up(@graph)
+  var drawn = copy lineup.tickets
+  halving.draw(edit drawn, ticket_bits, lineup.seating, edit rng)
+  prove every place, count in lineup.tickets {
+    halving.average_prize(lineup.tickets, 32, lineup.seating, place) == count
+  } by {
+    halving.draw_is_fair(lineup.tickets, 32, lineup.seating, place)
+  }
+
+  sources = winners(in_graph_order(drawn, lineup.order), 1)
+  prove every place, index in lineup.order {
+    sources.has(index) == (drawn[place] == 1)
+      and (odds.tickets[index] != certain or drawn[place] == 1)
+  }
+
+  keep(@graph, odds, sources, edit rng)
+}
+
+pub fn PinnedGraph.promised_errors(self, budget: Int) -> List<F64> fails BudgetTooSmall {
+  odds = Odds(self, budget)
+  Lines(@graph, odds.clusters, odds.groups).promises(@graph, odds.tickets)
+}
+
+pub fn PinnedGraph.budget_for(self, tolerance: F64) -> Size fails InvalidTolerance {
   if not tolerance >= 0.0 { fail InvalidTolerance {} }
 
-  order = heaviest_first(graph)
-  is_required = first_forest(graph, order)
-  survey = Survey(graph, order)
-  lines = Lines(graph, survey.clusters, survey.groups)
+  order = heaviest_first(@graph)
+  is_required = required_edges(@graph, order, @pins)
+  survey = Survey(@graph, order)
+  lines = Lines(@graph, survey.clusters, survey.groups)
 
   // The promises needn't fall with each edge that's added. This only relies on its two ends.
-  var too_few = smallest_budget(is_required) - 1, enough = graph.edges.size
+  var too_few = smallest_budget(is_required) - 1, enough = @graph.edges.size
   while too_few + 1 < enough {
-    invariant least_budget_for(graph) - 1 <= too_few < enough <= graph.edges.size
-    invariant enough == graph.edges.size
-      or not lines.promises(graph, allot(survey.shares, is_required, enough))
+    invariant least_budget_for(@graph) - 1 <= too_few < enough <= @graph.edges.size
+    invariant enough == @graph.edges.size
+      or not lines.promises(@graph, allot(survey.shares, is_required, enough))
         .any(promise => promise > tolerance)
-    invariant too_few < least_budget_for(graph)
-      or lines.promises(graph, allot(survey.shares, is_required, too_few))
+    invariant too_few < least_budget_for(@graph)
+      or lines.promises(@graph, allot(survey.shares, is_required, too_few))
         .any(promise => promise > tolerance)
 
     budget = (too_few + enough) / 2
-    promises = lines.promises(graph, allot(survey.shares, is_required, budget))
+    promises = lines.promises(@graph, allot(survey.shares, is_required, budget))
     if promises.any(promise => promise > tolerance) { too_few = budget } else { enough = budget }
   }
 
@@ -231,18 +263,20 @@ spec fn Odds.are_for(self, graph: Graph) -> Bool {
     }
 }
 
-fn Odds.new(graph: Graph, budget: Int) -> Odds fails BudgetTooSmall {
+fn Odds.new(pinned: PinnedGraph, budget: Int) -> Odds fails BudgetTooSmall {
   claim never panics
   claim terminates
-  claim succeeds == (budget >= least_budget_for(graph))
-  claim if fails BudgetTooSmall { needed } { needed == least_budget_for(graph) }
-  claim if budget >= min(graph.node_count, graph.edges.size) { succeeds }
+  claim succeeds == (budget >= least_budget_for(pinned.graph))
+  claim if fails BudgetTooSmall { needed } { needed == least_budget_for(pinned.graph) }
+  claim if budget >= min(pinned.graph.node_count, pinned.graph.edges.size) { succeeds }
   claim if succeeds {
-    result.are_for(graph) and result.tickets.sum() == min(budget, graph.edges.size) * certain
+    result.are_for(pinned.graph)
+      and result.tickets.sum() == min(budget, pinned.graph.edges.size) * certain
   }
 
+  PinnedGraph { graph, pins } = pinned
   order = heaviest_first(graph)
-  is_required = first_forest(graph, order)
+  is_required = required_edges(graph, order, pins)
   needed = smallest_budget(is_required)
   if budget < needed { fail BudgetTooSmall { needed } }
 

@@ -675,3 +675,130 @@ test "with no pins, each seed gives the answers that it always has" {
   expect fingerprint(5, Graph.new(place_count, Traffic.four_towns.edges()), 400)
     == 1500067437377342595
 }
+
+fn Draw.pinned(self, seed: u64, pinned: PinnedGraph, budget: Int) -> Thinned {
+  var rng = random.new(seed)
+  match self {
+    :ordinary => pinned.thin(budget, edit rng)
+    :steady => pinned.thin_steadily(budget, edit rng)
+  }
+}
+
+fn expect_pins_kept(graph: Graph, pins: [Int], thinned: Thinned) {
+  for pin in pins {
+    expect thinned.chances[pin] == 1.0
+    expect thinned.sources.find(pin) is some(at) and thinned.edges[at] == graph.edges[pin]
+  }
+}
+
+// Makes both draws for seeds 1 to 20, and checks their sizes, chances, pins and promises. Returns
+// the steady ones.
+fn pinned_draws(graph: Graph, pins: [Int]) -> List<Thinned> {
+  pinned = PinnedGraph(graph, pins)
+  promises = pinned.promised_errors(traffic_budget)
+  List.filled_by(20, at => {
+    ordinary = Draw.ordinary.pinned(u64(at + 1), pinned, traffic_budget)
+    steady = Draw.steady.pinned(u64(at + 1), pinned, traffic_budget)
+    expect ordinary.edges.size == traffic_budget and steady.edges.size == traffic_budget
+    expect ordinary.chances == steady.chances
+    expect_pins_kept(graph, pins, ordinary)
+    expect_pins_kept(graph, pins, steady)
+    expect_promises_kept(steady, promises)
+    steady
+  })
+}
+
+fn equal_traffic() -> Graph { Graph.new(place_count, Traffic.equal.edges()) }
+
+test "a hundred pinned roads are always kept, and a typical place stays within 2.5%" {
+  set_time_limit(120s)
+  expect mean_error(pinned_draws(equal_traffic(), List.filled_by(100, pin => pin)), :node) <= 0.025
+}
+
+test "the order of the pins changes no result" {
+  set_time_limit(120s)
+  draw = each(Draw.all)
+  graph = equal_traffic()
+  rising = PinnedGraph(graph, List.filled_by(100, pin => pin))
+  falling = PinnedGraph(graph, List.filled_by(100, at => 99 - at))
+  for seed in 1..=20 {
+    expect draw.pinned(u64(seed), rising, traffic_budget)
+      == draw.pinned(u64(seed), falling, traffic_budget)
+  }
+}
+
+test "a place whose roads are all pinned is promised no error, and has none" {
+  set_time_limit(120s)
+  graph = equal_traffic()
+  pins = List.filled_by(399, pin => pin)
+  pinned = PinnedGraph(graph, pins)
+  promises = pinned.promised_errors(traffic_budget)
+  expect promises[0] == 0.0 and promises.all(promise => promise <= 0.25)
+  for at, steady in pinned_draws(graph, pins) {
+    expect steady.trial_cuts[0].error == 0.0
+    expect Draw.ordinary.pinned(u64(at + 1), pinned, traffic_budget).trial_cuts[0].error == 0.0
+  }
+
+  budget = pinned.budget_for(0.1)
+  expect budget <= 20_000
+  expect pinned.promised_errors(budget).all(promise => promise <= 0.1)
+  expect pinned.promised_errors(budget - 1).any(promise => promise > 0.1)
+}
+
+test "a loop and an edge of weight 0 can be pinned" {
+  set_time_limit(120s)
+  extras = [Edge { a: 0, b: 0, weight: 0.001 }, Edge { a: 1, b: 2, weight: 0.0 }]
+  graph = Graph.new(place_count, Traffic.equal.edges() + extras)
+  for thinned in pinned_draws(graph, [79_800, 79_801]) {
+    expect thinned.edges.last_items(2) == extras
+  }
+}
+
+test "an empty list of pins is the same as none" {
+  set_time_limit(120s)
+  draw = each(Draw.all)
+  graph = equal_traffic()
+  pinned = PinnedGraph(graph, [])
+  for seed in 1..=20 {
+    expect draw.pinned(u64(seed), pinned, traffic_budget)
+      == draw.seeded(u64(seed), graph, traffic_budget)
+  }
+
+  expect pinned.promised_errors(traffic_budget) == promised_errors(graph, traffic_budget)
+  expect pinned.budget_for(0.1) == 10_381
+}
+
+fn five_roads() -> Graph {
+  Graph.new(2, [8.0, 1.0, 1.0, 1.0, 1.0].map(weight => Edge { a: 0, b: 1, weight }))
+}
+
+test "pinning one of several edges between two nodes pins only that one, and only once" {
+  draw = each(Draw.all)
+  graph = five_roads()
+  for seed in 1..=20 {
+    thinned = draw.pinned(u64(seed), PinnedGraph(graph, [4]), 4)
+    expect thinned.chances.map(chance => chance.round_to(6))
+      == [1.0, 0.666667, 0.666667, 0.666667, 1.0]
+    expect thinned.edges.map(edge => edge.weight.round_to(6)) == [8.0, 1.5, 1.5, 1.0]
+    expect draw.pinned(u64(seed), PinnedGraph(graph, [4, 4]), 4) == thinned
+  }
+}
+
+test "pinning an edge of the first forest changes nothing" {
+  draw = each(Draw.all)
+  graph = five_roads()
+  thinned = draw.pinned(1, PinnedGraph(graph, [0]), 4)
+  expect thinned.chances == [1.0, 0.75, 0.75, 0.75, 0.75] and thinned == draw.seeded(1, graph, 4)
+}
+
+test "the first number that isn't an edge's is refused" {
+  graph = five_roads()
+  expect PinnedGraph(graph, [2, 5, -1]) fails NoSuchEdge { index: 5 }
+  expect PinnedGraph(graph, [-1]) fails NoSuchEdge { index: -1 }
+  expect PinnedGraph(Graph.new(3, []), [0]) fails NoSuchEdge { index: 0 }
+
+  extreme = each(Int.min_value(), Int.max_value())
+  expect PinnedGraph(graph, [4, extreme, 5]) fails NoSuchEdge { index } and index == extreme
+}
+
+expect "{NoSuchEdge { index: -1 }}" == "the graph has no edge -1 to pin"
