@@ -9,7 +9,7 @@ pub module
 must not panic
 
 import random { Rng }
-import ./src/chances { allot, certain, chance_of, smallest_budget, ticket_bits }
+import ./src/chances { allot, certain, chance_of, ticket_bits }
 import ./src/clusters { Clusters }
 import ./src/cuts
 import ./src/forests { forest_crosses, heaviest_first, lists_every_edge, peel }
@@ -17,7 +17,7 @@ import ./src/graphs
 import ./src/halving
 import ./src/lines { Lines, Lineup, cannot_change, in_graph_order, lists_each_once }
 import ./src/lottery
-import ./src/pins as pinning { checked_pins, required_edges }
+import ./src/pins as pinning { Backbone, checked_pins }
 
 pub type Edge = graphs.Edge
 pub type Graph = graphs.Graph
@@ -196,23 +196,23 @@ pub fn PinnedGraph.budget_for(self, tolerance: F64) -> Size fails InvalidToleran
   if not tolerance >= 0.0 { fail InvalidTolerance {} }
 
   order = heaviest_first(@graph)
-  is_required = required_edges(@graph, order, @pins)
+  backbone = Backbone(@graph, order, @pins)
   survey = Survey(@graph, order)
   lines = Lines(@graph, survey.clusters, survey.groups)
 
   // The promises needn't fall with each edge that's added. This only relies on its two ends.
-  var too_few = smallest_budget(is_required) - 1, enough = @graph.edges.size
+  var too_few = backbone.smallest_budget() - 1, enough = @graph.edges.size
   while too_few + 1 < enough {
     invariant least_budget_for(@graph) - 1 <= too_few < enough <= @graph.edges.size
     invariant enough == @graph.edges.size
-      or not lines.promises(@graph, allot(survey.shares, is_required, enough))
+      or not lines.promises(@graph, allot(survey.shares, backbone.required_at(enough), enough))
         .any(promise => promise > tolerance)
     invariant too_few < least_budget_for(@graph)
-      or lines.promises(@graph, allot(survey.shares, is_required, too_few))
+      or lines.promises(@graph, allot(survey.shares, backbone.required_at(too_few), too_few))
         .any(promise => promise > tolerance)
 
     budget = (too_few + enough) / 2
-    promises = lines.promises(@graph, allot(survey.shares, is_required, budget))
+    promises = lines.promises(@graph, allot(survey.shares, backbone.required_at(budget), budget))
     if promises.any(promise => promise > tolerance) { too_few = budget } else { enough = budget }
   }
 
@@ -276,12 +276,14 @@ fn Odds.new(pinned: PinnedGraph, budget: Int) -> Odds fails BudgetTooSmall {
 
   PinnedGraph { graph, pins } = pinned
   order = heaviest_first(graph)
-  is_required = required_edges(graph, order, pins)
-  needed = smallest_budget(is_required)
+  backbone = Backbone(graph, order, pins)
+  needed = backbone.smallest_budget()
   if budget < needed { fail BudgetTooSmall { needed } }
 
   Survey { shares, groups, clusters } = Survey(graph, order)
-  tickets = allot(shares, is_required, min(budget, graph.edges.size))
+  places = min(budget, graph.edges.size)
+  is_required = backbone.required_at(places)
+  tickets = allot(shares, is_required, places)
   Odds { is_required, tickets, groups, clusters }
 }
 

@@ -1,5 +1,7 @@
 import random { Rng }
-import ./src/plain { plain_chances, plain_forest_numbers, plain_meetings, plain_shares }
+import ./src/plain {
+  plain_chances, plain_forest_numbers, plain_meetings, plain_required, plain_shares,
+}
 import ./src/samples { Sample, clique, components, connects, exact_cut, graph_of, lumpy_graph }
 
 fn thin_with(seed: u64, graph: Graph, budget: Int) -> Thinned {
@@ -26,29 +28,32 @@ fn least_budget(graph: Graph) -> Int {
   if forest_size == graph.edges.size { forest_size } else { forest_size + 1 }
 }
 
+fn expect_rules_kept(graph: Graph, budget: Int, thinned: Thinned) {
+  expect components(graph.node_count, thinned.edges) == components(graph.node_count, graph.edges)
+
+  expect thinned.edges.size == min(budget, graph.edges.size)
+  expect thinned.sources == Set.of(thinned.sources).keys().sorted()
+  expect thinned.chances.size == graph.edges.size
+  expect thinned.chances.all(chance => 0.0 < chance <= 1.0)
+  expect thinned.chances.sum() == F64(thinned.edges.size)
+  for at, kept in thinned.edges {
+    source = graph.edges[thinned.sources[at]]
+    expect kept == Edge { ..source, weight: source.weight / thinned.chances[thinned.sources[at]] }
+    expect kept.weight.is_finite()
+  }
+
+  for index, edge in graph.edges {
+    if not connects(graph.node_count, graph.edges[..index] + graph.edges[index + 1..], edge) {
+      expect thinned.chances[index] == 1.0 and thinned.edges.has(edge)
+    }
+  }
+}
+
 test "every budget that's accepted keeps the spec's promises" (sample: Sample, seed: u64) {
   draw = each(Draw.all)
   graph = graph_of(sample)
   for budget in least_budget(graph)..=graph.edges.size + 1 {
-    thinned = draw.seeded(seed, graph, budget)
-    expect components(graph.node_count, thinned.edges) == components(graph.node_count, graph.edges)
-
-    expect thinned.edges.size == min(budget, graph.edges.size)
-    expect thinned.sources == Set.of(thinned.sources).keys().sorted()
-    expect thinned.chances.size == graph.edges.size
-    expect thinned.chances.all(chance => 0.0 < chance <= 1.0)
-    expect thinned.chances.sum() == F64(thinned.edges.size)
-    for at, kept in thinned.edges {
-      source = graph.edges[thinned.sources[at]]
-      expect kept == Edge { ..source, weight: source.weight / thinned.chances[thinned.sources[at]] }
-      expect kept.weight.is_finite()
-    }
-
-    for index, edge in graph.edges {
-      if not connects(graph.node_count, graph.edges[..index] + graph.edges[index + 1..], edge) {
-        expect thinned.chances[index] == 1.0 and thinned.edges.has(edge)
-      }
-    }
+    expect_rules_kept(graph, budget, draw.seeded(seed, graph, budget))
   }
 }
 
@@ -558,6 +563,22 @@ test "places with few edges, none or only a loop are promised no error, and loop
   expect promised_errors(graph, 401) fails BudgetTooSmall { needed: 402 }
 }
 
+fn expect_true_promises(graph: Graph, thinned: Thinned, promises: [F64]) {
+  expect promises.size == graph.node_count
+  expect promises.all(promise => promise >= 0.0 and promise.is_finite())
+  expect_promises_kept(thinned, promises)
+
+  var can_change = List.filled(graph.node_count, false)
+  for index, edge in graph.edges {
+    if thinned.chances[index] < 1.0 and edge.weight > 0.0 and edge.a != edge.b {
+      can_change[edge.a] = true
+      can_change[edge.b] = true
+    }
+  }
+
+  expect promises.map(promise => promise > 0.0) == can_change
+}
+
 test "at every budget, the promises are kept, and are 0 just where nothing can change" (
   sample: Sample,
   seed: u64,
@@ -565,20 +586,7 @@ test "at every budget, the promises are kept, and are 0 just where nothing can c
   for graph in [graph_of(sample), lumpy_graph(seed)] {
     for budget in least_budget(graph)..=graph.edges.size + 1 {
       thinned = Draw.steady.seeded(seed, graph, budget)
-      promises = promised_errors(graph, budget)
-      expect promises.size == graph.node_count
-      expect promises.all(promise => promise >= 0.0 and promise.is_finite())
-      expect_promises_kept(thinned, promises)
-
-      var can_change = List.filled(graph.node_count, false)
-      for index, edge in graph.edges {
-        if thinned.chances[index] < 1.0 and edge.weight > 0.0 and edge.a != edge.b {
-          can_change[edge.a] = true
-          can_change[edge.b] = true
-        }
-      }
-
-      expect promises.map(promise => promise > 0.0) == can_change
+      expect_true_promises(graph, thinned, promised_errors(graph, budget))
     }
   }
 }
@@ -802,3 +810,118 @@ test "the first number that isn't an edge's is refused" {
 }
 
 expect "{NoSuchEdge { index: -1 }}" == "the graph has no edge -1 to pin"
+
+test "pins that connect the places need just one more edge" {
+  graph = equal_traffic()
+  pinned = PinnedGraph(graph, List.filled_by(399, pin => pin))
+  draw = each(Draw.all)
+  expect draw.pinned(1, pinned, 399) fails BudgetTooSmall { needed: 400 }
+  expect draw.pinned(1, pinned, 400).edges.size == 400
+}
+
+test "a pin that weighs nothing costs the link beside it its certainty only at the smallest budget" {
+  links = [Edge { a: 0, b: 10, weight: 0.5 }, Edge { a: 1, b: 11, weight: 0.0 }]
+  graph = Graph.new(20, links + clique(0, 10) + clique(10, 20))
+  pinned = PinnedGraph(graph, [1])
+  draw = each(Draw.all)
+  expect draw.pinned(1, pinned, 19) fails BudgetTooSmall { needed: 20 }
+  expect 0.0 < draw.pinned(1, pinned, 20).chances[0] < 1.0
+  expect draw.pinned(1, pinned, 21).edges[..2] == links
+}
+
+// Any of a graph's edges, in any order and perhaps more than once.
+fn pins_among(graph: Graph, picks: [u8]) -> List<Int> {
+  if graph.edges.is_empty() { [] } else { picks.map(pick => Int(pick) % graph.edges.size) }
+}
+
+fn least_pinned_budget(graph: Graph, pins: [Int]) -> Int {
+  var kept = Set.of(pins).keys().map(pin => graph.edges[pin])
+  for edge in graph.edges {
+    if not connects(graph.node_count, kept, edge) { kept.push(edge) }
+  }
+
+  if kept.size == graph.edges.size { kept.size } else { kept.size + 1 }
+}
+
+test "with any pins, every budget that's accepted keeps them, and all the other rules" (
+  sample: Sample,
+  picks: List<u8>,
+  seed: u64,
+) {
+  draw = each(Draw.all)
+  graph = graph_of(sample)
+  pins = pins_among(graph, picks)
+  pinned = PinnedGraph(graph, pins)
+  for budget in least_pinned_budget(graph, pins)..=graph.edges.size + 1 {
+    thinned = draw.pinned(seed, pinned, budget)
+    expect_pins_kept(graph, pins, thinned)
+    expect_rules_kept(graph, budget, thinned)
+    if draw == :steady {
+      expect_true_promises(graph, thinned, pinned.promised_errors(budget))
+    }
+
+    expect draw.pinned(seed, PinnedGraph(graph, pins.reversed() + pins), budget) == thinned
+  }
+}
+
+test "a budget that's too small for the pins is refused, and takes no random numbers" (
+  sample: Sample,
+  picks: List<u8>,
+) {
+  graph = graph_of(sample)
+  pins = pins_among(graph, picks)
+  pinned = PinnedGraph(graph, pins)
+  least = least_pinned_budget(graph, pins)
+  var rng = random.new(1), untouched = random.new(1)
+  for budget in [least - 1, -1, Int.min_value()] {
+    expect pinned.thin(budget, edit rng) fails BudgetTooSmall { needed } and needed == least
+    expect pinned.thin_steadily(budget, edit rng) fails BudgetTooSmall { needed }
+      and needed == least
+    expect pinned.promised_errors(budget) fails BudgetTooSmall { needed } and needed == least
+  }
+
+  expect rng.next() == untouched.next()
+}
+
+test "with any pins, the chances are the plain version's" (
+  sample: Sample,
+  picks: List<u8>,
+  seed: u64,
+) {
+  for graph in [graph_of(sample), lumpy_graph(seed)] {
+    pins = pins_among(graph, picks)
+    order = heaviest_first(graph)
+    shares = plain_shares(graph, order).map(share => max(share, 1e-200))
+    tolerance = F64(graph.edges.size + 2) / F64(1 << 32)
+    for extra in [0, 1, 2, 5, 20] {
+      budget = min(least_pinned_budget(graph, pins) + extra, graph.edges.size)
+      chances = Draw.ordinary.pinned(seed, PinnedGraph(graph, pins), budget).chances
+      is_required = plain_required(graph, order, pins, budget)
+      for index, chance in plain_chances(shares, is_required, budget) {
+        expect (chances[index] - chance).abs() <= tolerance
+      }
+    }
+  }
+}
+
+test "with any pins, the budget for a tolerance meets it, and one edge fewer doesn't" (
+  sample: Sample,
+  picks: List<u8>,
+  seed: u64,
+) {
+  for graph in [graph_of(sample), lumpy_graph(seed)] {
+    pins = pins_among(graph, picks)
+    pinned = PinnedGraph(graph, pins)
+    least = least_pinned_budget(graph, pins)
+    for tolerance in [0.0, 0.1, 0.5, 2.0, 20.0] {
+      budget = pinned.budget_for(tolerance)
+      expect least <= budget <= graph.edges.size
+      expect pinned.promised_errors(budget).all(promise => promise <= tolerance)
+      expect budget == least
+        or pinned.promised_errors(budget - 1).any(promise => promise > tolerance)
+    }
+
+    expect pinned.budget_for(F64.infinity()) == least
+    expect pinned.budget_for(-0.1) fails InvalidTolerance {}
+  }
+}

@@ -94,8 +94,9 @@ fn is_within(ratio: F64, heavier: Edge, lighter: Edge) -> Bool {
 pub fn descending(number: F64) -> Int { -Int(number.abs().bits()) }
 
 // Returns a flag for each edge, set if it's in the first spanning forest. An edge joins that forest
-// unless the ones before it in `order` already connect its ends.
-pub fn first_forest(graph: Graph, order: [Size]) -> List<Bool> {
+// unless the pins, and the edges before it in `order`, already connect its ends. The pins are
+// flagged too, even if they make a cycle.
+pub fn first_forest(graph: Graph, order: [Size], pins: [Size] = []) -> List<Bool> {
   proved require lists_every_edge(order, graph)
 
   claim never panics
@@ -108,6 +109,10 @@ pub fn first_forest(graph: Graph, order: [Size]) -> List<Bool> {
   }
 
   var is_in_forest = List.filled(graph.edges.size, false), trees = UnionFind.new()
+  for index in pins {
+    _ = trees.union(graph.edges[index].a, graph.edges[index].b)
+    is_in_forest[index] = true
+  }
 
   // Each edge of the forest stops one node from being a root, and that's never node 0. So the
   // forest has fewer edges than the graph has nodes, by the number of roots that are left.

@@ -72,6 +72,25 @@ pub fn plain_shares(graph: Graph, order: [Size]) -> List<F64> {
   })
 }
 
+// Starts with the pins and the first forest. While those leave no place for the other edges, drops
+// the lightest one that isn't pinned and that the components can do without.
+pub fn plain_required(graph: Graph, order: [Size], pins: [Int], budget: Size) -> List<Bool> {
+  forest = peel_plainly(graph, order).first() else []
+  var kept = order.filter(index => pins.has(index) or forest.has(index))
+  for index in reverse forest {
+    others = kept.filter(other => other != index)
+    edges = others.map(other => graph.edges[other])
+    if kept.size >= budget
+        and budget < graph.edges.size
+        and not pins.has(index)
+        and connects(graph.node_count, edges, graph.edges[index]) {
+      kept = others
+    }
+  }
+
+  List.filled_by(graph.edges.size, index => kept.has(index))
+}
+
 // Makes any edge certain that would get more than that, and starts again with the others.
 pub fn plain_chances(shares: [F64], is_required: [Bool], budget: Size) -> List<F64> {
   open = List.filled_by(shares.size, index => index).filter(index => not is_required[index])
