@@ -1,10 +1,12 @@
 // Thins large graphs of several shapes to a tenth of their edges by both draws, finds their
-// promises and a budget, checks the results, and prints the times and the errors. Its argument is
-// roughly how many edges each graph has.
+// promises and a budget, checks the results, and prints the times and the errors. Then it does the
+// same for a complete graph with pins. Its argument is roughly how many edges each graph has.
 
 import graph { UnionFind }
 import random { Rng }
-import thinning { CutKind, Edge, Graph, Thinned, budget_for, promised_errors, thin, thin_steadily }
+import thinning {
+  CutKind, Edge, Graph, PinnedGraph, Thinned, budget_for, promised_errors, thin, thin_steadily,
+}
 
 type Shape = complete | similarity | hubs | sparse | parallel | wild_weights
 
@@ -60,7 +62,7 @@ fn typical_error(thinned: Thinned, kind: CutKind) -> Text {
   "{(100.0 * errors.sum() / F64(errors.size)).to_fixed(1)}%"
 }
 
-type CheckFailed = wrong_size_or_components | broken_promise | wrong_budget | too_slow
+type CheckFailed = wrong_size_or_components | broken_promise | wrong_budget | lost_pin | too_slow
 
 // Prints how long a call takes, which may be 10 s for each million edges.
 fn timed<T: Owned, E>(name: Str, graph: Graph, call: fn() -> T fails E) -> T {
@@ -83,22 +85,57 @@ fn check_draw(original: Graph, budget: Int, thinned: Thinned) {
   }
 }
 
+fn check_promises(thinned: Thinned, promises: [F64]) {
+  Console.print("    largest: {(100.0 * (promises.max() else 0.0)).to_fixed(1)}%")
+  for node, promise in promises {
+    if not thinned.trial_cuts[node].error.abs() <= promise { fail CheckFailed.broken_promise }
+  }
+}
+
+fn check_budget(enough: Size, promises: [F64]) {
+  Console.print("    {enough} edges for 10%")
+  if promises.any(promise => promise > 0.1) { fail CheckFailed.wrong_budget }
+}
+
 fn try_steady_draw(original: Graph, budget: Int) {
   var rng = random.new(1)
   thinned = timed("thin_steadily", original, () => thin_steadily(original, budget, edit rng))
   check_draw(original, budget, thinned)
 
   promises = timed("promised_errors", original, () => promised_errors(original, budget))
-  Console.print("    largest: {(100.0 * (promises.max() else 0.0)).to_fixed(1)}%")
-  for node, promise in promises {
-    if not thinned.trial_cuts[node].error.abs() <= promise { fail CheckFailed.broken_promise }
-  }
+  check_promises(thinned, promises)
 
   enough = timed("budget_for", original, () => budget_for(original, 0.1))
-  Console.print("    {enough} edges for 10%")
-  if promised_errors(original, enough).any(promise => promise > 0.1) {
-    fail CheckFailed.wrong_budget
+  check_budget(enough, promised_errors(original, enough))
+}
+
+fn check_pins(original: Graph, pins: [Int], thinned: Thinned) {
+  for pin in pins {
+    at = thinned.sources.partition_point(source => source < pin)
+    if thinned.sources.get(at) != pin or thinned.edges[at] != original.edges[pin] {
+      fail CheckFailed.lost_pin
+    }
   }
+}
+
+// Pins every hundredth edge.
+fn try_pins(original: Graph, budget: Int) {
+  pins = List.filled_by(original.edges.size.ceil_div(100), at => 100 * at)
+  Console.print("{pins.size} pins among {original.edges.size} edges")
+  pinned = PinnedGraph(original, pins)
+
+  var rng = random.new(1)
+  ordinary = timed("thin", original, () => pinned.thin(budget, edit rng))
+  check_draw(original, budget, ordinary)
+  check_pins(original, pins, ordinary)
+
+  steady = timed("thin_steadily", original, () => pinned.thin_steadily(budget, edit rng))
+  check_draw(original, budget, steady)
+  check_pins(original, pins, steady)
+  check_promises(steady, timed("promised_errors", original, () => pinned.promised_errors(budget)))
+
+  enough = timed("budget_for", original, () => pinned.budget_for(0.1))
+  check_budget(enough, pinned.promised_errors(enough))
 }
 
 fn main() -> u8 {
@@ -117,5 +154,6 @@ fn main() -> u8 {
     try_steady_draw(original, budget)
   }
 
+  try_pins(generate(:complete, edge_count, edit rng), edge_count / 10)
   0
 }
