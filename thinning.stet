@@ -12,7 +12,9 @@ import random { Rng }
 import ./src/chances { allot, certain, chance_of, ticket_bits }
 import ./src/clusters { Clusters }
 import ./src/cuts
-import ./src/forests { forest_crosses, heaviest_first, lists_every_edge, peel }
+import ./src/forests {
+  forest_crosses, heaviest_first, lists_every_edge, lone_nodes_are_components, peel,
+}
 import ./src/graphs
 import ./src/halving
 import ./src/lines { Lines, Lineup, cannot_change, in_graph_order, lists_each_once }
@@ -149,25 +151,80 @@ pub fn budget_for(graph: Graph, tolerance: F64) -> Size fails InvalidTolerance {
 // A graph with some edges that are always kept, at their original weights. Each takes one place in
 // the budget. Its methods do what the functions with the same names do for a graph with no pins.
 pub type PinnedGraph { pub readonly graph: read Graph, pub readonly pins: List<Size> }
+  claim @graph.has_edges_at(@pins)
 
 // Pins the edges with these indexes in `graph.edges`. Their order doesn't matter, nor do repeats.
 pub fn PinnedGraph.new(graph: Graph, indexes: [Int]) -> PinnedGraph fails NoSuchEdge {
+  claim never panics
+  claim terminates
+  claim succeeds == every index in indexes { 0 <= index < graph.edges.size }
+  claim if fails NoSuchEdge { index } {
+    index == indexes.first_where(other => other < 0 or other >= graph.edges.size)
+  }
+
+  claim if succeeds { identical(result.graph, graph) }
+  claim if succeeds {
+    every index: Size { result.pins.has(index) == indexes.has(index) }
+  }
+
   PinnedGraph { graph, pins: checked_pins(graph, indexes) }
 }
 
-fn unpinned(graph: Graph) -> PinnedGraph { PinnedGraph { graph, pins: [] } }
+fn unpinned(graph: Graph) -> PinnedGraph {
+  claim result.least_budget() == least_budget_for(graph)
+
+  proof lone_nodes_are_components(graph.with_only([]))
+  PinnedGraph { graph, pins: [] }
+}
 
 pub fn PinnedGraph.thin(self, budget: Int, edit rng: Rng) -> Thinned fails BudgetTooSmall {
+  claim never panics
+  claim terminates
+  claim succeeds == (budget >= @least_budget())
+  claim if fails BudgetTooSmall { needed } { needed == @least_budget() }
+  claim if budget >= min(@graph.node_count + @pins.size, @graph.edges.size) { succeeds }
+  claim if succeeds { result.edges.size == min(budget, @graph.edges.size) }
+  claim if succeeds { gives_every_edge_a_chance(@graph, result) }
+  claim if succeeds { has_only_scaled_originals(@graph, result) }
+  claim if succeeds { has_same_components(@graph, result) }
+  claim if succeeds { keeps_bridges(@graph, result) }
+  claim if succeeds { keeps_pins(self, result) }
+  claim if succeeds { has_chances_of(Odds(self, budget), result) }
+  claim if succeeds { is_a_fair_draw(Odds(self, budget), old rng, result) }
+
+  claim if succeeds { reports_real_errors(@graph, result) }
+  claim if fails { identical(rng, old rng) }
+
   odds = Odds(self, budget)
   var drawn = copy odds.tickets
   lottery.draw(edit drawn, certain, odds.groups, edit rng)
   spec drawn_odds = odds
   thinned = keep(@graph, odds, winners(drawn, certain), edit rng)
   proof draw_was_fair(drawn_odds, old rng, thinned)
+  proof pins_were_kept(self, thinned)
   thinned
 }
 
 pub fn PinnedGraph.thin_steadily(self, budget: Int, edit rng: Rng) -> Thinned fails BudgetTooSmall {
+  claim never panics
+  claim terminates
+  claim succeeds == (budget >= @least_budget())
+  claim if fails BudgetTooSmall { needed } { needed == @least_budget() }
+  claim if budget >= min(@graph.node_count + @pins.size, @graph.edges.size) { succeeds }
+  claim if succeeds { result.edges.size == min(budget, @graph.edges.size) }
+  claim if succeeds { gives_every_edge_a_chance(@graph, result) }
+  claim if succeeds { has_only_scaled_originals(@graph, result) }
+  claim if succeeds { has_same_components(@graph, result) }
+  claim if succeeds { keeps_bridges(@graph, result) }
+  claim if succeeds { keeps_pins(self, result) }
+  claim if succeeds { has_chances_of(Odds(self, budget), result) }
+  claim if succeeds {
+    is_a_fair_steady_draw(Odds(self, budget).line_up(@graph), old rng, result)
+  }
+
+  claim if succeeds { reports_real_errors(@graph, result) }
+  claim if fails { identical(rng, old rng) }
+
   odds = Odds(self, budget)
   lineup = odds.line_up(@graph)
   var drawn = copy lineup.tickets
@@ -184,15 +241,52 @@ pub fn PinnedGraph.thin_steadily(self, budget: Int, edit rng: Rng) -> Thinned fa
       and (odds.tickets[index] != certain or drawn[place] == 1)
   }
 
-  keep(@graph, odds, sources, edit rng)
+  thinned = keep(@graph, odds, sources, edit rng)
+  proof pins_were_kept(self, thinned)
+  thinned
 }
 
 pub fn PinnedGraph.promised_errors(self, budget: Int) -> List<F64> fails BudgetTooSmall {
+  claim never panics
+  claim terminates
+  claim succeeds == (budget >= @least_budget())
+  claim if fails BudgetTooSmall { needed } { needed == @least_budget() }
+  claim if succeeds { result.size == @graph.node_count }
+  claim if succeeds {
+    every node, promise in result {
+      if cannot_change(node, @graph, Odds(self, budget).tickets) { promise == 0.0 }
+    }
+  }
+
+  claim if succeeds {
+    every node, promise in result {
+      if every index, edge in @graph.edges {
+        @pins.has(index) or (edge.a != node and edge.b != node)
+      } {
+        promise == 0.0
+      }
+    }
+  }
+
   odds = Odds(self, budget)
   Lines(@graph, odds.clusters, odds.groups).promises(@graph, odds.tickets)
 }
 
 pub fn PinnedGraph.budget_for(self, tolerance: F64) -> Size fails InvalidTolerance {
+  claim never panics
+  claim terminates
+  claim fails == (tolerance < 0.0 or tolerance.is_nan())
+  claim if succeeds { @least_budget() <= result <= @graph.edges.size }
+  claim if succeeds {
+    not @promised_errors(result).any(promise => promise > tolerance)
+  }
+
+  claim if succeeds and result > @least_budget() {
+    @promised_errors(result - 1).any(promise => promise > tolerance)
+  }
+
+  claim if tolerance == F64.infinity() { succeeds and result == @least_budget() }
+
   if not tolerance >= 0.0 { fail InvalidTolerance {} }
 
   order = heaviest_first(@graph)
@@ -203,11 +297,11 @@ pub fn PinnedGraph.budget_for(self, tolerance: F64) -> Size fails InvalidToleran
   // The promises needn't fall with each edge that's added. This only relies on its two ends.
   var too_few = backbone.smallest_budget() - 1, enough = @graph.edges.size
   while too_few + 1 < enough {
-    invariant least_budget_for(@graph) - 1 <= too_few < enough <= @graph.edges.size
+    invariant @least_budget() - 1 <= too_few < enough <= @graph.edges.size
     invariant enough == @graph.edges.size
       or not lines.promises(@graph, allot(survey.shares, backbone.required_at(enough), enough))
         .any(promise => promise > tolerance)
-    invariant too_few < least_budget_for(@graph)
+    invariant too_few < @least_budget()
       or lines.promises(@graph, allot(survey.shares, backbone.required_at(too_few), too_few))
         .any(promise => promise > tolerance)
 
@@ -266,12 +360,19 @@ spec fn Odds.are_for(self, graph: Graph) -> Bool {
 fn Odds.new(pinned: PinnedGraph, budget: Int) -> Odds fails BudgetTooSmall {
   claim never panics
   claim terminates
-  claim succeeds == (budget >= least_budget_for(pinned.graph))
-  claim if fails BudgetTooSmall { needed } { needed == least_budget_for(pinned.graph) }
-  claim if budget >= min(pinned.graph.node_count, pinned.graph.edges.size) { succeeds }
+  claim succeeds == (budget >= pinned.least_budget())
+  claim if fails BudgetTooSmall { needed } { needed == pinned.least_budget() }
+  claim if budget >= min(pinned.graph.node_count + pinned.pins.size, pinned.graph.edges.size) {
+    succeeds
+  }
+
   claim if succeeds {
     result.are_for(pinned.graph)
       and result.tickets.sum() == min(budget, pinned.graph.edges.size) * certain
+  }
+
+  claim if succeeds {
+    every index in pinned.pins { result.tickets[index] == certain }
   }
 
   PinnedGraph { graph, pins } = pinned
@@ -358,6 +459,22 @@ fn scaled_up(edge: Edge, chance: F64) -> Edge { Edge { ..edge, weight: edge.weig
 // they need one more place between them.
 pub spec fn least_budget_for(graph: Graph) -> Int {
   min(graph.node_count - graph.component_count() + 1, graph.edges.size)
+}
+
+// Each pin needs a place. So does each edge that it takes to join the pieces that the pins alone
+// would leave, and any other edges need one more between them.
+pub spec fn PinnedGraph.least_budget(self) -> Int {
+  joins = @graph.with_only(@pins).component_count() - @graph.component_count()
+  min(@pins.size + joins + 1, @graph.edges.size)
+}
+
+// Each pinned edge had no chance of being dropped, and is unchanged.
+pub spec fn keeps_pins(pinned: PinnedGraph, thinned: Thinned) -> Bool {
+  every pin in pinned.pins {
+    thinned.chances.get(pin) == 1.0 and any at, source in thinned.sources {
+      source == pin and thinned.edges.get(at) == pinned.graph.edges[pin]
+    }
+  }
 }
 
 pub spec fn gives_every_edge_a_chance(graph: Graph, thinned: Thinned) -> Bool {
@@ -463,6 +580,13 @@ proof fn forest_is_enough(graph: Graph, is_in_forest: [Bool], thinned: Thinned) 
       any kept in thinned.edges { kept == graph.edges[index] }
     }
   }
+}
+
+proof fn pins_were_kept(pinned: PinnedGraph, thinned: Thinned) {
+  require has_only_scaled_originals(pinned.graph, thinned)
+  require every pin in pinned.pins { thinned.chances[pin] == 1.0 and thinned.sources.has(pin) }
+
+  claim keeps_pins(pinned, thinned)
 }
 
 proof fn draw_was_fair(odds: Odds, rng: Rng, thinned: Thinned) {

@@ -97,27 +97,54 @@ pub fn descending(number: F64) -> Int { -Int(number.abs().bits()) }
 // unless the pins, and the edges before it in `order`, already connect its ends. The pins are
 // flagged too, even if they make a cycle.
 pub fn first_forest(graph: Graph, order: [Size], pins: [Size] = []) -> List<Bool> {
-  proved require lists_every_edge(order, graph)
+  proved require lists_every_edge(order, graph), graph.has_edges_at(pins)
 
   claim never panics
   claim terminates
   claim result.size == graph.edges.size
-  claim result.count(flag => flag) <= max(graph.node_count - 1, 0)
-  claim result.count(flag => flag) == graph.node_count - graph.component_count()
+  claim every index in pins { result[index] }
+  claim result.count(flag => flag) <= pins.size + max(graph.node_count - 1, 0)
+  claim result.count(flag => flag)
+    == pins.size + graph.with_only(pins).component_count() - graph.component_count()
+  claim if pins.is_empty() {
+    result.count(flag => flag) == graph.node_count - graph.component_count()
+  }
+
   claim every side: List<Int> {
     forest_crosses(graph, result, side) or every edge in graph.edges { not edge.crosses(side) }
   }
 
   var is_in_forest = List.filled(graph.edges.size, false), trees = UnionFind.new()
-  for index in pins {
+  for at, index in pins {
+    invariant every member, flag in is_in_forest { flag == pins[..at].has(member) }
+    invariant is_in_forest.count(flag => flag) == at
+    invariant every done in pins[..at] {
+      trees.smallest_in_set(graph.edges[done].a) == trees.smallest_in_set(graph.edges[done].b)
+    }
+
+    invariant every side: List<Int> {
+      (any done in pins[..at] { graph.edges[done].crosses(side) }) or splits_no_tree(trees, side)
+    }
+
+    invariant every node in 0..graph.node_count {
+      0 <= trees.smallest_in_set(node) <= node
+        and trees.smallest_in_set(trees.smallest_in_set(node)) == trees.smallest_in_set(node)
+    }
+
+    invariant at > 0 or every node: Int { trees.smallest_in_set(node) == node }
+
     _ = trees.union(graph.edges[index].a, graph.edges[index].b)
     is_in_forest[index] = true
   }
 
   // Each edge of the forest stops one node from being a root, and that's never node 0. So the
   // forest has fewer edges than the graph has nodes, by the number of roots that are left.
-  spec var was_root = List.filled(graph.node_count, false)
+  spec var was_root =
+    range_list(0, graph.node_count).map(node => trees.smallest_in_set(node) != node)
+  spec joined_by_pins = was_root.count(flag => flag)
+  proof roots_are_components(graph.with_only(pins), trees, was_root)
   for at, index in order {
+    invariant every pin in pins { is_in_forest[pin] }
     invariant every done in order[..at] {
       trees.smallest_in_set(graph.edges[done].a) == trees.smallest_in_set(graph.edges[done].b)
     }
@@ -141,7 +168,8 @@ pub fn first_forest(graph: Graph, order: [Size], pins: [Size] = []) -> List<Bool
       }
     }
 
-    invariant is_in_forest.count(flag => flag) == was_root.count(flag => flag)
+    invariant is_in_forest.count(flag => flag) - pins.size
+      == was_root.count(flag => flag) - joined_by_pins
 
     edge = graph.edges[index]
     spec larger_root = max(trees.smallest_in_set(edge.a), trees.smallest_in_set(edge.b))
@@ -309,6 +337,16 @@ proof fn roots_are_components(graph: Graph, trees: UnionFind, was_root: [Bool]) 
 
       side_starts_component(graph, tree, node)
     }
+  }
+}
+
+pub proof fn lone_nodes_are_components(graph: Graph) {
+  require graph.edges.is_empty()
+
+  claim graph.component_count() == graph.node_count
+
+  prove every node in 0..graph.node_count { graph.starts_component(node) } by {
+    side_starts_component(graph, [node], node)
   }
 }
 

@@ -112,3 +112,19 @@ pub spec fn Graph.starts_component(self, node: Int) -> Bool {
     @is_cut_off(side) and side.has(node) and every other in side { other >= node }
   }
 }
+
+// Whether these are the indexes of different edges, in order.
+pub spec fn Graph.has_edges_at(self, indexes: [Size]) -> Bool {
+  indexes.size <= @edges.size
+    and (every index in indexes { index < @edges.size })
+    and every later in 0..indexes.size {
+      every earlier in 0..later { indexes[earlier] < indexes[later] }
+    }
+}
+
+// The same nodes, with only the edges at these indexes.
+pub spec fn Graph.with_only(self, indexes: [Size]) -> Graph {
+  require @has_edges_at(indexes)
+
+  Graph { node_count: @node_count, edges: indexes.map(index => @edges[index]) }
+}

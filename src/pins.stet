@@ -1,7 +1,7 @@
 // The edges that the caller pins, and how they share a budget with the first forest.
 
 import ./chances { smallest_budget }
-import ./forests { first_forest }
+import ./forests { first_forest, forest_crosses, lists_every_edge }
 import ./graphs { Graph }
 
 // The first number in the caller's list that isn't the index of an edge.
@@ -13,6 +13,18 @@ NoSuchEdge is Shown {
 
 // Returns the caller's pins in order, and once each, so that nothing depends on how they're listed.
 pub fn checked_pins(graph: Graph, indexes: [Int]) -> List<Size> fails NoSuchEdge {
+  claim never panics
+  claim terminates
+  claim succeeds == every index in indexes { 0 <= index < graph.edges.size }
+  claim if fails NoSuchEdge { index } {
+    index == indexes.first_where(other => other < 0 or other >= graph.edges.size)
+  }
+
+  claim if succeeds { graph.has_edges_at(result) }
+  claim if succeeds {
+    every index: Size { result.has(index) == indexes.has(index) }
+  }
+
   var pins = List<Size>()
   for index in indexes {
     if not 0 <= index < graph.edges.size { fail NoSuchEdge { index } }
@@ -21,17 +33,25 @@ pub fn checked_pins(graph: Graph, indexes: [Int]) -> List<Size> fails NoSuchEdge
 
   pins.sort()
   pins.dedup()
+  proof pigeonhole_in_range(pins, index => index, 0, graph.edges.size)
   pins
 }
 
 // The edges that are made certain, whatever their shares.
 pub type Backbone {
   // Set for the pins, and the fewest edges that span the graph with them.
-  is_essential: List<Bool>,
+  pub readonly is_essential: List<Bool>,
   spares: List<Size>,  // The rest of the first forest, heaviest first.
 }
+  claim every index in @spares { index < @is_essential.size }
 
 pub fn Backbone.new(graph: Graph, order: [Size], pins: [Size]) -> Backbone {
+  proved require lists_every_edge(order, graph), graph.has_edges_at(pins)
+
+  claim never panics
+  claim terminates
+  claim identical(result.is_essential, first_forest(graph, order, pins))
+
   is_essential = first_forest(graph, order, pins)
   if pins.is_empty() { return Backbone { is_essential, spares: [] } }
 
@@ -47,6 +67,15 @@ pub fn Backbone.smallest_budget(self) -> Size { smallest_budget(@is_essential) }
 // The components don't need the spares. But a pin may weigh nothing, so it only takes the
 // place of a real connection when it has to.
 pub fn Backbone.required_at(self, budget: Size) -> List<Bool> {
+  proved require @smallest_budget() <= budget <= @is_essential.size
+
+  claim never panics
+  claim terminates
+  claim result.size == @is_essential.size and smallest_budget(result) <= budget
+  claim every index, flag in @is_essential {
+    if flag { result[index] }
+  }
+
   var is_required = copy @is_essential
   for index in @spares.first_items(budget - @smallest_budget()) { is_required[index] = true }
   is_required
