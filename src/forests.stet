@@ -118,19 +118,6 @@ pub fn first_forest(graph: Graph, order: [Size], pins: [Size] = []) -> List<Bool
   for at, index in pins {
     invariant every member, flag in is_in_forest { flag == pins[..at].has(member) }
     invariant is_in_forest.count(flag => flag) == at
-    invariant every done in pins[..at] {
-      trees.smallest_in_set(graph.edges[done].a) == trees.smallest_in_set(graph.edges[done].b)
-    }
-
-    invariant every side: List<Int> {
-      (any done in pins[..at] { graph.edges[done].crosses(side) }) or splits_no_tree(trees, side)
-    }
-
-    invariant every node in 0..graph.node_count {
-      0 <= trees.smallest_in_set(node) <= node
-        and trees.smallest_in_set(trees.smallest_in_set(node)) == trees.smallest_in_set(node)
-    }
-
     invariant at > 0 or every node: Int { trees.smallest_in_set(node) == node }
 
     _ = trees.union(graph.edges[index].a, graph.edges[index].b)
@@ -144,7 +131,6 @@ pub fn first_forest(graph: Graph, order: [Size], pins: [Size] = []) -> List<Bool
   spec joined_by_pins = was_root.count(flag => flag)
   proof roots_are_components(graph.with_only(pins), trees, was_root)
   for at, index in order {
-    invariant every pin in pins { is_in_forest[pin] }
     invariant every done in order[..at] {
       trees.smallest_in_set(graph.edges[done].a) == trees.smallest_in_set(graph.edges[done].b)
     }
