@@ -33,6 +33,7 @@ fn main() {
 | `thin_steadily(graph, budget, edit rng)` | The same, with the same chances and refusals, but each node keeps very nearly its own weight. |
 | `promised_errors(graph, budget)` | For each node, the most that `thin_steadily` can put its weight off, either way and for any seed, where 0.1 means 10%. It refuses the same budgets. |
 | `budget_for(graph, tolerance)` | A budget at which no promise is over the tolerance. With one edge fewer, some promise would be, or the budget would be refused. It fails with `InvalidTolerance` if the tolerance is negative or not a number. |
+| `PinnedGraph.new(graph, pins)` | Pins edges, so that they're always kept. The four calls above are its methods too. It fails with `NoSuchEdge { index }` for the first number in `pins` that isn't an index of `graph.edges`. |
 | `cut_weight(edges, side)` | Weighs a cut of your own, in either graph. |
 
 | In the result | What it is |
@@ -78,6 +79,35 @@ fn main() {
 
 A promise is the worst case, and a typical error is far smaller. It's 0 if each of the node's edges is certain, weighs nothing or is a loop. Otherwise it's the weight of one or a few of the node's kept edges, however nearly certain they are. So if a node has only a few dozen edges, a tolerance of 10% can take nearly all of the graph.
 
+### Pinning edges
+```stet
+import random
+import graphs/thinning { Edge, Graph, PinnedGraph }
+
+fn main() {
+  var edges = List<Edge>()
+  for a in 0..400 {
+    for b in a + 1..400 { edges.push(Edge { a, b, weight: 1.0 }) }
+  }
+
+  graph = Graph.new(400, edges)
+  toll_roads = [0, 57, 12_000]  // These are places in the list of edges, counting from 0.
+  pinned = PinnedGraph.new(graph, toll_roads)
+
+  var rng = random.new(7)
+  thinned = pinned.thin_steadily(8000, edit rng)
+  Console.print("{thinned.edges.size} edges")  // 8000 edges
+  Console.print("{toll_roads.map(road => thinned.chances[road])}")  // [1, 1, 1]
+  Console.print("{thinned.edges[0].weight}")  // 1, as in the original
+}
+```
+
+`pinned.thin(budget, edit rng)`, `pinned.promised_errors(budget)` and `pinned.budget_for(tolerance)` work in the same way. A `PinnedGraph` borrows its graph and doesn't change it, so `thin(graph, …)` still pins nothing.
+
+A pinned edge is in every result at its original weight, with a chance of 1, and takes one place in the budget. Any edge can be pinned, even a loop or one of weight 0. The order of the pins doesn't matter, nor do repeats, and an empty list is the same as no pins.
+
+The budget has to hold the pins, enough other edges to connect what was connected, and one more if any are left. Otherwise the call fails with `BudgetTooSmall { needed }`. One edge for each node and one for each pin is always accepted.
+
 ### Which draw to choose
 Choose `thin_steadily` if the nodes' weights matter, as when you divide by them, or if you need a guarantee. Choose `thin` if only larger cuts matter and you want the speed, or to get the edges that a seed gave you before. For the same seed, the two keep different edges.
 
@@ -89,7 +119,7 @@ Choose `thin_steadily` if the nodes' weights matter, as when you divide by them,
 | A typical random half's error | 0.9% | 0.8% |
 
 ## How it works
-1. It peels off spanning forests, heaviest edges first, until no edge is left (src/forests.stet). Nearly equal weights count as ties, whatever their unit, so the first forest may not be the very heaviest. It's always kept.
+1. It peels off spanning forests, heaviest edges first, until no edge is left (src/forests.stet). Nearly equal weights count as ties, whatever their unit, so the first forest may not be the very heaviest. It's always kept, and so are the pins. If the budget is too tight for both, the forest's lightest edges that the pins can stand in for take their chances with the rest (src/pins.stet).
 2. An edge of weight w in forest k has a strength of k × w, and any cut between its ends weighs at least half of that, since its ties may be lighter than it is. Chaining those strengths gives each edge a share, and no edge is more than twice its share of any cut (src/clusters.stet).
 3. The rest of the budget becomes chances in proportion to those shares, up to 1 (src/chances.stet).
 4. Pivotal sampling picks exactly that many edges with exactly those chances (src/lottery.stet), and each one's weight is divided by its chance.
@@ -111,6 +141,11 @@ For every graph, budget and seed, `thin` and `thin_steadily` both end without a 
 - `promised_errors` refuses the same budgets as the draws, with the same `needed`. Otherwise it has a number for each node, which is 0 if each of the node's edges is certain, weighs nothing or is a loop. **That the steady draw keeps the promises is only tested.**
 - `budget_for` refuses just the tolerances that are negative or not a number. Its budget is accepted, is at most the number of edges, and has no promise over the tolerance. With one edge fewer, the budget is refused or some promise is over. An infinite tolerance gives the smallest budget that's accepted.
 
+All of that holds with any pins too, except for the smallest budget. That's then the number of pins, plus the fewest other edges that connect each component with them, plus 1, or the number of edges if that's smaller. Also:
+- In both draws, each pinned edge has a chance of 1, and is there at its original weight.
+- A node whose edges are all pinned is promised 0.
+- `PinnedGraph.new` pins just the edges that it's given, once each. It refuses just the lists with a number that isn't an edge's index, names the first such number, and ends without a panic.
+
 It's also proved that `cut_weight` adds up just the edges that cross its cut, that `worst_error` is the largest of the errors' sizes if none is NaN, that `Graph.new` accepts just the graphs described above, and that none of these panics. In the order that the forests are peeled in, each edge comes before every lighter one of half its weight or less.
 
 ### Where the proofs stop
@@ -124,8 +159,10 @@ It's also proved that `cut_weight` adds up just the edges that cross its cut, th
 - **That no node is further off than it was promised,** and that the promises are finite and not negative. The argument is at the top of src/lines.stet and src/halving.stet, and the prover hasn't checked it. Small draws go through every possible coin to check each line's count of winners, and a search looks for the worst coins for a node. The promises are also checked at every budget of generated graphs, on weights where rounding is most of the error, and on a million edges.
 - That the steady draw's errors and promises are small, and so the budgets for a tolerance. They're held to limits on six shapes of traffic among 400 places.
 - **That cuts stay close.** The proofs would allow any chances that are above 0, keep a spanning forest and add up to the budget. The forests, shares and chances are compared with slow, plain versions (src/plain.tests), both alone and through `thin`. With up to 100,000 edges, the chances are also compared with exact fractions. In both draws, two clusters have to keep the number of edges between them that they can expect, rounded up or down. On one graph of uneven cliques, the errors are held to limits, and compared with an even coin's. They're also held to limits on several shapes of traffic among 400 places.
+- That with no pins each seed gives what it did before there were pins, by hashes of the answers on five graphs. That an empty list of pins, their order and their repeats change no result.
+- That the first forest is kept beside the pins as far as the budget allows, and that the other edges' chances follow their shares. Those are compared with a plain version. The promises are checked with generated pins at every budget.
 - That nearly equal weights count as ties. The proofs would allow a strict order. On generated graphs whose weights are within 1% of each other, no node may expect over twice the average number of edges.
 - That no edge is more than twice its share of a cut, on every cut of small graphs.
 - Which clusters are tried as cuts, against a plain version, and that each half of the nodes is equally likely, by counting thousands of them on small graphs.
 - That the weights and errors are finite, and that the sums are close to the exact ones.
-- Speed and size. test/large.sh runs both draws, the promises and the search for a budget on graphs of a million edges, and allows each 10 s. The limit of 2^30 has never been run.
+- Speed and size. test/large.sh runs both draws, the promises and the search for a budget on graphs of a million edges, one of them with pins too, and allows each 10 s. The limit of 2^30 has never been run.

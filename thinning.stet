@@ -149,7 +149,8 @@ pub fn budget_for(graph: Graph, tolerance: F64) -> Size fails InvalidTolerance {
 }
 
 // A graph with some edges that are always kept, at their original weights. Each takes one place in
-// the budget. Its methods do what the functions with the same names do for a graph with no pins.
+// the budget. Its methods do what the functions with the same names do for a graph with no pins. A
+// budget of one edge for each node and one for each pin is always enough.
 pub type PinnedGraph { pub readonly graph: read Graph, pub readonly pins: List<Size> }
   claim @graph.has_edges_at(@pins)
 

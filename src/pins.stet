@@ -64,8 +64,8 @@ pub fn Backbone.smallest_budget(self) -> Size { smallest_budget(@is_essential) }
 
 // Returns a flag for each edge, set if it's essential, or is a spare that the budget has room for.
 //
-// The components don't need the spares. But a pin may weigh nothing, so it only takes the
-// place of a real connection when it has to.
+// The components don't need the spares. But a pin may weigh nothing, so it only takes the place of
+// a real connection when it has to.
 pub fn Backbone.required_at(self, budget: Size) -> List<Bool> {
   proved require @smallest_budget() <= budget <= @is_essential.size
 
