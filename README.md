@@ -129,24 +129,28 @@ The steady draw differs only in step 4. It stands each node's edges in a few lin
 For `thin`, a million edges take about 0.3 s, and ten million take 4 to 8 s and 0.8 GB, as measured by bench/main.stet. For a million, `promised_errors` takes about as long, `budget_for` 1 to 3 s and `thin_steadily` 1 to 4 s. Each node costs about 170 bytes too, even if it has no edges, so number the nodes without large gaps.
 
 ## What's proved
-For every graph, budget and seed, `thin` and `thin_steadily` both end without a panic, unless memory runs out, and they report the same chances. Each refuses exactly the budgets below nodes − components + 1, or below the number of edges if that's smaller, and `needed` is that number. A refused call takes no random numbers. Otherwise:
+These rules hold for every graph, list of pins, budget and seed. No call panics, unless memory runs out, and the draws, `promised_errors` and `budget_for` always end.
+
+The smallest budget is the number of pins, plus the fewest other edges that it takes to connect what was connected, plus 1 if any edges are left. With no pins, that's nodes − components + 1, or the number of edges if that's smaller. `thin`, `thin_steadily` and `promised_errors` refuse just the budgets below it, and give it as `needed`. A refused call takes no random numbers.
+
+`thin` and `thin_steadily` report the same chances, and in both:
 - The result has exactly the original's connected components.
 - Each of its edges is a different one of the original's, with its weight divided by its reported chance. No edge's reported chance is 0.
 - Each edge's reported chance is exactly its chance of being kept, over all the rolls that the draw could have had. So its expected weight is its original weight, apart from the rounding of that division.
-- An edge whose loss would split the graph has a chance of 1, and is there at its original weight.
-- It has exactly as many edges as the budget, or as the original if that's fewer.
+- An edge that's pinned, or whose loss would split the graph, has a chance of 1, and is there at its original weight.
+- The result has exactly as many edges as the budget, or as the original if that's fewer.
 - Each trial cut's two weights are the sums of the edges that cross it in the two graphs, each taken once, and its error is worked out from those. With two or more nodes, the trial cuts include each node and 16 halves.
 
-`promised_errors` and `budget_for` end without a panic too, and:
-- `promised_errors` refuses the same budgets as the draws, with the same `needed`. Otherwise it has a number for each node, which is 0 if each of the node's edges is certain, weighs nothing or is a loop. **That the steady draw keeps the promises is only tested.**
-- `budget_for` refuses just the tolerances that are negative or not a number. Its budget is accepted, is at most the number of edges, and has no promise over the tolerance. With one edge fewer, the budget is refused or some promise is over. An infinite tolerance gives the smallest budget that's accepted.
+**That the steady draw keeps its promises, and so stays within your tolerance, is only tested.** This much is proved of them:
+- `promised_errors` has a number for each node. It's 0 if each of the node's edges is pinned, is certain, weighs nothing or is a loop.
+- `budget_for` refuses just the tolerances that are negative or not a number. Its budget is accepted, is at most the number of edges, and has no promise over the tolerance. With one edge fewer, the budget is refused or some promise is over. An infinite tolerance gives the smallest budget. A promise can rise with the budget, though that's rare, so check `promised_errors` again if you round the budget up.
 
-All of that holds with any pins too, except for the smallest budget. That's then the number of pins, plus the fewest other edges that connect each component with them, plus 1, or the number of edges if that's smaller. Also:
-- In both draws, each pinned edge has a chance of 1, and is there at its original weight.
-- A node whose edges are all pinned is promised 0.
-- `PinnedGraph.new` pins just the edges that it's given, once each. It refuses just the lists with a number that isn't an edge's index, names the first such number, and ends without a panic.
-
-It's also proved that `cut_weight` adds up just the edges that cross its cut, that `worst_error` is the largest of the errors' sizes if none is NaN, that `Graph.new` accepts just the graphs described above, and that none of these panics. In the order that the forests are peeled in, each edge comes before every lighter one of half its weight or less.
+It's also proved that:
+- `Graph.new` accepts just the graphs described in the table of calls.
+- `PinnedGraph.new` pins just the edges that it's given, once each. It refuses just the lists with a number that isn't an edge's index, and names the first such number.
+- `cut_weight` adds up just the edges that cross its cut.
+- `worst_error` is the largest of the errors' sizes, if none is NaN.
+- When the edges are sorted for peeling, each comes before every lighter one of half its weight or less. That the forests follow this order is only tested.
 
 ### Where the proofs stop
 - **The chances suppose that each roll of `Rng.below` is fair, and independent of the others.** A seeded generator only imitates that. src/fairness.stet describes `thin`'s draw as a tree of duels twice, once to follow a generator's rolls and once to average over all of them, and src/halving_fairness.stet does the same for the steady draw's coins. Each real draw is proved equal to the first. That the two describe the same tree is for a reader to check, though a test also puts small draws through every possible roll.
