@@ -1,5 +1,29 @@
 # Reviews
 
+## 2027-01-09, at e4199ab (a second look, where the last review didn't)
+**One bug found.** It costs accuracy, and breaks none of the rules that must always hold. The package was tried from projects that add it by `stet add`, which aren't committed.
+
+- How the chances fall when a few places are larger than the rest, and on sizes with a normal or log-normal spread, against dropping edges evenly.
+- Whether either draw leaves a pattern, on 23 regular graphs such as lattices, a hypercube and weights that differ by as little as 1e-12. On about 15 cuts of each, neither draw was noticeably further off than a coin for each edge would be. Seed 0, which the package's own shuffles use, was like any other.
+- Nine more graphs of a million edges, with narrow kernels, weights from 1e-320 to 1e288, deep hierarchies, or ten million nodes. No call took over 7 s.
+- Thinning a result twice more, eight tasks that share one `PinnedGraph`, catching and printing the failures, and a caller's `stet run` and `stet release`.
+
+### Bug: a few slightly larger places take half of the budget
+**Input.** There are 400 places, and each two, a < b, are joined by an edge, listed in order of a and then b. Places 0 to 9 have size 1.5, the rest have size 1, and an edge weighs the product of its places' sizes. The budget is 8,000, with no pins. A "typical error" is the mean size of the single-node errors, over seeds 1 to 20.
+
+**Right answer.** NOTES.md says that edges that are about as heavy, and about as replaceable, get about the same chance outside the first forest. Every edge here has 398 other paths of two steps, so a large place's edges should have about 1.5 times the others' chance. The ticket "weights that are nearly equal waste the budget" (e6e706c) called it a fault for a place to keep all 399 of its edges. For sizes from 1 to 2, it allowed a place 80 expected edges, and a typical error of 9.5%.
+
+**What it did.** All 3,900 edges of weight 1.5 have a chance of 1, though the first forest has only 399 edges, and those of weight 1 have 0.053. So each large place keeps all of its edges, and the others can expect 31. `thin`'s typical error is 11.6%, against 8.5% with equal sizes and 11.9% for dropping edges evenly. The steady draw's doubles, from 1.2% to 2.4%.
+
+- **Edges of just the same weight differ twelvefold.** Also give weight 1.5 to the edges (10, 11), (12, 13) and so on, to (398, 399). Outside the first forest those have a chance of 0.080, and the large places' edges of weight 1.5 have 0.993.
+- **It can be worse than dropping evenly.** At a budget of 2,000, `thin`'s typical error on the first input is 27.9%, against 24.9%. That's five edges for each node, and README.md only warns of "barely more than" one.
+- **One unrelated edge can bring it on.** Give each edge of places 0 to 9 a weight of 1.35, and the rest 1. No place expects over 53 edges, the typical error is 8.3%, and a tolerance of 0.1 takes 9,592 edges. Now change only edge (398, 399) to 2. Those figures become 399, 11.5% and 13,435.
+
+### For the owner to decide
+The last review's three points still stand. This one also follows the rules as they're written.
+
+1. **Near-duplicate nodes let a tolerance be met by a useless graph.** Take 400 places with traffic of 1 between each two, but 100,000 on the edges (0, 1), (2, 3) and so on. A tolerance of 0.1 gives a budget of 431, and over 20 seeds no place is more than 4.6% off. But the cut around a pair is typically 140% off, and `worst_error()` is from 5.2 to 8.4. With 10,000 on those edges, the budget is 706, and a pair is typically 19% off. README.md does say that only single nodes are promised anything, and the trial cuts show it. But its example goes from a tolerance to a graph without looking at them. Should it check `worst_error()`, or should the tolerance cover clusters too?
+
 ## 2027-01-09, at 2e8796d (after pins were added)
 **No bug found.** The package was tried through a caller that isn't committed.
 
