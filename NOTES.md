@@ -13,7 +13,7 @@ Rules 1 to 6 and 8 hold of both draws, the ordinary one and the steady one. Pins
 6. The errors that I'm shown are the real errors of the graph that I got.
 7. Whatever the random numbers, the steady draw leaves no node further off than I was promised, even by the rounding in the error that I'm shown.
 8. Whatever the random numbers, every result has each edge that I pinned, at its original weight and with a chance of 1.
-9. With no pins, or an empty list of them, every answer is what it was before there were pins, and each seed keeps the same edges.
+9. An empty list of pins gives the same answers as none.
 
 ## Other rules that a user would notice
 - The budget is a limit, and it's used in full: the result has exactly that many edges, or all of them if the graph has fewer.

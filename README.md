@@ -22,7 +22,7 @@ fn main() {
   Console.print("{thinned.edges.size} of {graph.edges.size} edges")  // 400 of 1226 edges
   Console.print("{thinned.chances[0]}")  // 1, since that edge has no alternative
   Console.print("{cut_weight(thinned.edges, [50])}")  // 0.5, as in the original
-  Console.print("worst error: {thinned.worst_error().to_fixed(2)}")  // worst error: 0.63
+  Console.print("worst error: {thinned.worst_error().to_fixed(2)}")  // worst error: 0.45
 }
 ```
 
@@ -48,6 +48,8 @@ fn main() {
 
 Single nodes can be further off than if edges were dropped evenly, when the budget is barely more than an edge for each node.
 
+The same graph, pins, budget and seed give the same answers, but only within one version of this package. The chances, kept edges, cluster cuts, promises and budgets for a tolerance can differ from an earlier version's, so renew any that you've recorded when you upgrade.
+
 demo/main.stet thins the traffic of three towns, and compares that with dropping edges evenly. Run it with `stet run demo/main.stet`.
 
 ### From a tolerance to a thinned graph
@@ -69,9 +71,9 @@ fn main() {
   thinned = thin_steadily(graph, budget, edit rng)
 
   errors = thinned.trial_cuts[..400].map(cut => cut.error.abs())  // The first cuts are the nodes'.
-  Console.print("{thinned.edges.size} of {graph.edges.size} edges")  // 10381 of 79800 edges
+  Console.print("{thinned.edges.size} of {graph.edges.size} edges")  // 8397 of 79800 edges
   Console.print("largest promise: {(promises.max() else 0.0).to_fixed(3)}")  // largest promise: 0.100
-  Console.print("largest error: {(errors.max() else 0.0).to_fixed(3)}")  // largest error: 0.041
+  Console.print("largest error: {(errors.max() else 0.0).to_fixed(3)}")  // largest error: 0.032
 }
 ```
 
@@ -109,13 +111,13 @@ A pinned edge is in every result at its original weight, with a chance of 1, and
 The budget has to hold the pins, enough other edges to connect what was connected, and one more if any are left. Otherwise the call fails with `BudgetTooSmall { needed }`. One edge for each node and one for each pin is always accepted.
 
 ### Which draw to choose
-Choose `thin_steadily` if the nodes' weights matter, as when you divide by them, or if you need a guarantee. Choose `thin` if only larger cuts matter and you want the speed, or to get the edges that a seed gave you before. For the same seed, the two keep different edges.
+Choose `thin_steadily` if the nodes' weights matter, as when you divide by them, or if you need a guarantee. Choose `thin` if only larger cuts matter and you want the speed. For the same seed, the two keep different edges.
 
 | 400 places with equal traffic, thinned to 8,000 edges, over 20 seeds | `thin` | `thin_steadily` |
 |-|-|-|
-| A typical place's error | 8.6% | 1.2% |
-| The worst place's error | 71% | 6% |
-| The largest promise | none | 13% |
+| A typical place's error | 8.5% | 1.1% |
+| The worst place's error | 58% | 6% |
+| The largest promise | none | 11% |
 | A typical random half's error | 0.9% | 0.8% |
 
 ## How it works
@@ -163,7 +165,7 @@ It's also proved that:
 - **That no node is further off than it was promised,** and that the promises are finite and not negative. The argument is at the top of src/lines.stet and src/halving.stet, and the prover hasn't checked it. Small draws go through every possible coin to check each line's count of winners, and a search looks for the worst coins for a node. The promises are also checked at every budget of generated graphs, on weights where rounding is most of the error, and on a million edges.
 - That the steady draw's errors and promises are small, and so the budgets for a tolerance. They're held to limits on six shapes of traffic among 400 places.
 - **That cuts stay close.** The proofs would allow any chances that are above 0, keep a spanning forest and add up to the budget. The forests, shares and chances are compared with slow, plain versions (src/plain.tests), both alone and through `thin`. With up to 100,000 edges, the chances are also compared with exact fractions. In both draws, two clusters have to keep the number of edges between them that they can expect, rounded up or down. On one graph of uneven cliques, the errors are held to limits, and compared with an even coin's. They're also held to limits on several shapes of traffic among 400 places.
-- That with no pins each seed gives what it did before there were pins, by hashes of the answers on five graphs. That an empty list of pins, their order and their repeats change no result.
+- That an empty list of pins, their order and their repeats change no result.
 - That the first forest is kept beside the pins as far as the budget allows, and that the other edges' chances follow their shares. Those are compared with a plain version. The promises are checked with generated pins at every budget.
 - That nearly equal weights count as ties. The proofs would allow a strict order. On generated graphs whose weights are within 1% of each other, no node may expect over twice the average number of edges.
 - That no edge is more than twice its share of a cut, on every cut of small graphs.

@@ -6,6 +6,7 @@
 // separates the ends of a path separates the ends of one of its edges, so merging nodes along the
 // strongest edges first gives such a bound for every pair of nodes.
 
+import graph { UnionFind }
 import ./cuts { is_side }
 import ./forests { descending }
 import ./graphs { Graph }
@@ -62,10 +63,21 @@ pub fn Clusters.new(graph: Graph, forest_numbers: [Size]) -> Clusters {
     roots: proof_only(range_list(0, graph.node_count)),
   }
 
-  for time, (strength, a, b) in links {
-    invariant every link in links[..time] { clusters.roots[link.1] == clusters.roots[link.2] }
+  // Clusters that meet at the same strength all join the one with their lowest node. If they paired
+  // off instead, some node would be in the smaller cluster many times, and each time adds to its
+  // promise. To find that node, `trees` runs ahead to the last link of this strength.
+  var trees = UnionFind.new(), ahead = 0
+  for at, (strength, a, b) in links {
+    invariant every link in links[..at] { clusters.roots[link.1] == clusters.roots[link.2] }
 
-    clusters.merge(a, b, time, strength)
+    while links.get(ahead) is some(link) and link.0 == strength {
+      _ = trees.union(link.1, link.2)
+      ahead += 1
+    }
+
+    lowest = trees.find(a)
+    clusters.merge(lowest, a, 2 * at, strength)
+    clusters.merge(lowest, b, 2 * at + 1, strength)
   }
 
   clusters

@@ -1,3 +1,4 @@
+import random
 import ./forests { heaviest_first, peel }
 import ./graphs { Edge }
 import ./plain { plain_meetings, plain_shares }
@@ -75,7 +76,8 @@ test "a group is all the edges between two clusters, and no others" (sample: Sam
     groups = ratings_of(graph).map(rating => rating.group)
     indexes = List<Size>.filled_by(groups.size, index => index)
     for meeting in plain_meetings(graph, heaviest_first(graph)) {
-      expect indexes.filter(index => groups[index] == groups[meeting.edges[0]]) == meeting.edges
+      member = meeting.edges.first() else continue
+      expect indexes.filter(index => groups[index] == groups[member]) == meeting.edges
     }
   }
 }
@@ -84,4 +86,12 @@ test "a loop doesn't compete with the edges that leave its node" {
   node = each(0, 1)
   graph = Graph.new(2, [Edge { a: node, b: node, weight: 1.0 }, Edge { a: 0, b: 1, weight: 1.0 }])
   expect ratings_of(graph)[0].group != ratings_of(graph)[1].group
+}
+
+test "nodes that meet at the same strength join one cluster, however their edges are listed" (
+  seed: u64,
+) {
+  var path = List.filled_by(63, a => Edge { a, b: a + 1, weight: 1.0 }), rng = random.new(seed)
+  rng.shuffle(edit path)
+  expect clusters_of(Graph.new(64, path)).smaller_sides() == []
 }

@@ -1,7 +1,7 @@
 // Slow, plain versions of each stage, which share no code with the real ones.
 
 import ./graphs { Graph }
-import ./samples { connects }
+import ./samples { components, connects }
 
 // Peels one forest at a time, as the spec describes it, and returns the edges of each.
 pub fn peel_plainly(graph: Graph, order: [Size]) -> List<List<Size>> {
@@ -31,10 +31,11 @@ pub fn plain_forest_numbers(graph: Graph, order: [Size]) -> List<Size> {
   numbers
 }
 
-// Where two clusters met, with the indexes of all the edges that run between them.
+// Where two clusters met, with the indexes of any edges that run between them.
 pub data Meeting { smaller: List<Int>, strength: F64, edges: List<Size> }
 
-// Merges lists of nodes along the strongest edges first.
+// Merges lists of nodes along the strongest edges first. Each end of an edge joins the lowest node
+// that it can reach by edges that are as strong.
 pub fn plain_meetings(graph: Graph, order: [Size]) -> List<Meeting> {
   numbers = plain_forest_numbers(graph, order)
   indexes = List<Size>.filled_by(graph.edges.size, index => index)
@@ -42,19 +43,24 @@ pub fn plain_meetings(graph: Graph, order: [Size]) -> List<Meeting> {
   var clusters = List<List<Int>>.filled_by(graph.node_count, node => [node])
   var meetings = List<Meeting>()
   for index in indexes.sorted_by(index => -strengths[index]) {
-    first = clusters[graph.edges[index].a]
-    second = clusters[graph.edges[index].b]
-    if first == second { continue }
+    edge = graph.edges[index]
+    as_strong = indexes.filter(other => strengths[other] >= strengths[index])
+    lowest = components(graph.node_count, as_strong.map(other => graph.edges[other]))[edge.a]
+    for node in [edge.a, edge.b] {
+      first = clusters[lowest]
+      second = clusters[node]
+      if first == second { continue }
 
-    edges = indexes.filter(other => {
-      ends = [graph.edges[other].a, graph.edges[other].b]
-      ends.any(end => first.has(end)) and ends.any(end => second.has(end))
-    })
+      edges = indexes.filter(other => {
+        ends = [graph.edges[other].a, graph.edges[other].b]
+        ends.any(end => first.has(end)) and ends.any(end => second.has(end))
+      })
 
-    smaller = if first.size <= second.size { first } else { second }
-    meetings.push(Meeting { smaller, strength: strengths[index], edges })
-    merged = (first + second).sorted()
-    for node in merged { clusters[node] = merged }
+      smaller = if first.size <= second.size { first } else { second }
+      meetings.push(Meeting { smaller, strength: strengths[index], edges })
+      merged = (first + second).sorted()
+      for member in merged { clusters[member] = merged }
+    }
   }
 
   meetings
