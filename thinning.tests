@@ -222,9 +222,9 @@ fn traffic_by_size(size: fn(F64) -> F64) -> List<Edge> {
 }
 
 // The mean size of the errors on the single-node trial cuts, over seeds 1 to 20.
-fn mean_node_error(graph: Graph) -> F64 {
+fn mean_node_error(graph: Graph, budget: Int = traffic_budget) -> F64 {
   errors = List.filled_by(20, at => {
-    cuts = thin_with(u64(at + 1), graph, traffic_budget).trial_cuts.filter(cut => cut.kind == :node)
+    cuts = thin_with(u64(at + 1), graph, budget).trial_cuts.filter(cut => cut.kind == :node)
     cuts.sum(cut => cut.error.abs()) / F64(cuts.size)
   })
 
@@ -317,6 +317,23 @@ test "edges within 1% of each other give no node twice its part, whatever their 
     graph = Graph.new(120, crowd + [Edge { a: 0, b: 1, weight }])
     expect most_expected_edges(graph, 1200) <= 2.0 * 20.0
   }
+}
+
+fn ten_larger_places(size: F64) -> List<Edge> {
+  traffic_by_size(place => if place < 10.0 { size } else { 1.0 })
+}
+
+fn expect_no_place_swallows_the_budget(graph: Graph, most_edges: F64) {
+  expect most_expected_edges(graph, traffic_budget) <= most_edges
+  expect mean_node_error(graph) <= 0.095
+}
+
+test "ten places that are half as large again don't swallow the budget" {
+  set_time_limit(120s)
+  graph = Graph.new(place_count, ten_larger_places(1.5))
+  expect_no_place_swallows_the_budget(graph, 150.0)
+  expect mean_node_error(graph, 2000) <= 0.23
+  expect budget_for(graph, 0.1) <= 12_000
 }
 
 test "an edge that's twice as heavy as its rivals is certain, however small they are" {
