@@ -1,4 +1,5 @@
 import random { Rng }
+import ./src/forests { first_forest }
 import ./src/plain {
   plain_chances, plain_forest_numbers, plain_meetings, plain_required, plain_shares,
 }
@@ -334,6 +335,94 @@ test "ten places that are half as large again don't swallow the budget" {
   expect_no_place_swallows_the_budget(graph, 150.0)
   expect mean_node_error(graph, 2000) <= 0.23
   expect budget_for(graph, 0.1) <= 12_000
+}
+
+test "nor do ten places of other sizes" {
+  set_time_limit(120s)
+  (size, most_edges) = each((1.4, 150.0), (2.0, 150.0), (3.0, 250.0), (5.0, 250.0))
+  expect_no_place_swallows_the_budget(Graph.new(place_count, ten_larger_places(size)), most_edges)
+}
+
+test "edges of the same weight get about the same chance, at a large place or between small ones" {
+  set_time_limit(120s)
+  edges = ten_larger_places(1.5).map(edge => {
+    is_pair = edge.a >= 10 and edge.a % 2 == 0 and edge.b == edge.a + 1
+    if is_pair { Edge { ..edge, weight: 1.5 } } else { edge }
+  })
+
+  graph = Graph.new(place_count, edges)
+  expect_no_place_swallows_the_budget(graph, 150.0)
+
+  var chances = List<F64>()
+  for index, chance in thin_with(0, graph, traffic_budget).chances {
+    if edges[index].weight == 1.5 and chance < 1.0 { chances.push(chance) }
+  }
+
+  expect chances.max() is some(largest) and chances.all(chance => largest <= 2.0 * chance)
+}
+
+test "one unrelated edge doesn't let ten places swallow the budget" {
+  set_time_limit(120s)
+  edges = traffic((a, _) => if a == 398 { 2.0 } else if a < 10 { 1.35 } else { 1.0 })
+  graph = Graph.new(place_count, edges)
+  expect_no_place_swallows_the_budget(graph, 150.0)
+  expect budget_for(graph, 0.1) <= 12_000
+}
+
+test "a lone place whose edges are twice as heavy as all others keeps them" {
+  graph = Graph.new(place_count, traffic((a, _) => if a == 0 { 2.0 } else { 1.0 }))
+  expect thin_with(0, graph, traffic_budget).chances[..399].all(chance => chance == 1.0)
+}
+
+// Ways to join 120 places so that every edge has dozens of alternatives. In the last, the heavier
+// edges are all those between two towns, and not those of a few places.
+type Layout = all_pairs | most_pairs | two_sides | two_towns
+
+// The weight between two places, if they're joined, where those below `count` are the larger ones.
+fn Layout.weight(self, a: Int, b: Int, count: Int, size: F64) -> F64? {
+  product = (if a < count { size } else { 1.0 }) * (if b < count { size } else { 1.0 })
+  is_across = a % 2 != b % 2
+  match self {
+    :all_pairs => product
+    :most_pairs => if (a + b) % 3 != 0 { product } else { none }
+    :two_sides => if is_across { product } else { none }
+    :two_towns => if not is_across { 1.0 } else if (a + b) / 2 % 60 < count { size } else { none }
+  }
+}
+
+type LargerCount = Int where 2 <= it <= 12
+
+test "edges that are about as replaceable get chances about in proportion to their weights" (
+  layout: Layout,
+  count: LargerCount,
+  seed: u64,
+) {
+  var rng = random.new(seed), names = List.filled_by(120, place => place)
+  rng.shuffle(edit names)
+  size = (5.0).pow(rng.float())
+  unit = (10.0).pow(-300.0 + 580.0 * rng.float())
+  jitter = 0.05 * rng.float()
+
+  // An edge between two larger places has more alternatives than the rest, so it isn't compared.
+  var edges = List<Edge>(), compared = List<Size>()
+  for Edge { a, b, .. } in clique(0, 120) {
+    weight = layout.weight(a, b, count, size) else continue
+    if b >= count { compared.push(edges.size) }
+    edges.push(Edge {
+      a: names[a],
+      b: names[b],
+      weight: unit * weight * (1.0 + jitter * rng.float()),
+    })
+  }
+
+  // One more edge, elsewhere, can change which weights are ties.
+  graph = Graph.new(122, edges + [Edge { a: 120, b: 121, weight: unit * 4.0 * rng.float() }])
+  is_first = first_forest(graph, heaviest_first(graph))
+  chances = thin_with(0, graph, 300).chances
+  rates = compared
+    .filter(index => not is_first[index])
+    .map(index => chances[index] * unit / edges[index].weight)
+  expect (rates.max() else 0.0) <= 2.0 * (rates.min() else 0.0)
 }
 
 test "an edge that's twice as heavy as its rivals is certain, however small they are" {
