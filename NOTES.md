@@ -25,7 +25,8 @@ Rules 1 to 6 and 8 hold of both draws, the ordinary one and the steady one. Pins
 - The random numbers come as a `random.Rng` that the caller seeds.
 - Weights below 1e-308 are accepted, though they have too few digits to be scaled up truly: 5e-324 with a chance of 0.75 stays 5e-324.
 - The chances depend on the graph, the order of its edges, the pins and the budget, but not on the random numbers. Among ties, a fixed shuffle decides which are in the first forest.
-- Edges that are about as heavy, and about as replaceable, get about the same chance outside the first forest and the pins, whatever the weights' unit. The heaviest edge that's left ties with all those over two thirds of its weight, and with fewer and fewer of those down to a half.
+- Outside the first forest and the pins, edges that are about as replaceable get chances about in proportion to their weights, whatever the unit. Light edges between heavy clusters are a thin connection, and get more.
+- The heaviest edge that's left ties with all those over two thirds of its weight, and with fewer and fewer of those down to a half.
 - A weight that's at least twice another is never its tie, however small they both are, and 0 is never the tie of a weight above 0. So a node whose edges are twice as heavy as all the others keeps one to each of its neighbors, as they're the first forest, unless pins crowd them out of the budget.
 - A chance is a multiple of 2^-32, so a weight that would be 3 may come out as 3.000000001.
 - An edge of weight 0 still connects its ends. Unless it's pinned or in the first forest, it has almost no chance until the edges that weigh something are all certain. An edge that's less than 1e-200 of every cut that it crosses may be treated in the same way.

@@ -122,13 +122,13 @@ Choose `thin_steadily` if the nodes' weights matter, as when you divide by them,
 
 ## How it works
 1. It peels off spanning forests, heaviest edges first, until no edge is left (src/forests.stet). Nearly equal weights count as ties, whatever their unit, so the first forest may not be the very heaviest. It's always kept, and so are the pins. If the budget is too tight for both, the forest's lightest edges that the pins can stand in for take their chances with the rest (src/pins.stet).
-2. An edge of weight w in forest k has a strength of k × w, and any cut between its ends weighs at least half of that, since its ties may be lighter than it is. Chaining those strengths gives each edge a share, and no edge is more than twice its share of any cut (src/clusters.stet).
+2. An edge of weight w in forest k has a strength of k × w, and any cut between its ends weighs at least half of that, since its ties may be lighter than it is. That overlooks its lighter alternatives, so the heavier edges between two clusters are also judged together, by their total weight (src/strengths.stet). Chaining those strengths gives each edge a share, and no edge is more than twice its share of any cut (src/clusters.stet).
 3. The rest of the budget becomes chances in proportion to those shares, up to 1 (src/chances.stet).
 4. Pivotal sampling picks exactly that many edges with exactly those chances (src/lottery.stet), and each one's weight is divided by its chance.
 
 The steady draw differs only in step 4. It stands each node's edges in a few lines, by the weights that they'd have if they were kept (src/lines.stet). Then it rounds the chances one binary digit at a time, with neighbors in a line going opposite ways (src/halving.stet). That leaves each line off by less than its heaviest edge, and a node's promise adds those up. `budget_for` searches the budgets by bisection.
 
-For `thin`, a million edges take about 0.3 s, and ten million take 4 to 8 s and 0.8 GB, as measured by bench/main.stet. For a million, `promised_errors` takes about as long, `budget_for` 1 to 3 s and `thin_steadily` 1 to 4 s. Each node costs about 170 bytes too, even if it has no edges, so number the nodes without large gaps.
+For `thin`, a million edges take about 0.5 s, and ten million take 4 to 9 s and about 1 GB, as measured by bench/main.stet. For a million, `promised_errors` takes about as long, `budget_for` 1 to 3 s and `thin_steadily` 1 to 4 s. Each node costs about 170 bytes too, even if it has no edges, so number the nodes without large gaps.
 
 ## What's proved
 These rules hold for every graph, list of pins, budget and seed. No call panics, unless memory runs out, and the draws, `promised_errors` and `budget_for` always end.
@@ -168,7 +168,8 @@ It's also proved that:
 - That an empty list of pins, their order and their repeats change no result.
 - That the first forest is kept beside the pins as far as the budget allows, and that the other edges' chances follow their shares. Those are compared with a plain version. The promises are checked with generated pins at every budget.
 - That nearly equal weights count as ties. The proofs would allow a strict order. On generated graphs whose weights are within 1% of each other, no node may expect over twice the average number of edges.
+- That edges which are about as replaceable get chances about in proportion to their weights. On generated graphs with a few larger places, or heavier roads between two towns, none outside the first forest may get over twice another's chance for its weight.
 - That no edge is more than twice its share of a cut, on every cut of small graphs.
-- Which clusters are tried as cuts, against a plain version, and that each half of the nodes is equally likely, by counting thousands of them on small graphs.
+- Which clusters are tried as cuts, against a plain version that's given the edges' strengths, and that each half of the nodes is equally likely, by counting thousands of them on small graphs.
 - That the weights and errors are finite, and that the sums are close to the exact ones.
 - Speed and size. test/large.sh runs both draws, the promises and the search for a budget on graphs of a million edges, one of them with pins too, and allows each 10 s. The limit of 2^30 has never been run.

@@ -20,6 +20,7 @@ import ./src/halving
 import ./src/lines { Lines, Lineup, cannot_change, in_graph_order, lists_each_once }
 import ./src/lottery
 import ./src/pins as pinning { Backbone, checked_pins }
+import ./src/strengths { edge_strengths }
 
 pub type Edge = graphs.Edge
 pub type Graph = graphs.Graph
@@ -407,7 +408,7 @@ fn Survey.new(graph: Graph, order: [Size]) -> Survey {
   claim result.clusters.node_count() == graph.node_count
   claim every group in result.groups { group < 2 * graph.node_count }
 
-  clusters = Clusters(graph, peel(graph, order))
+  clusters = Clusters(graph, edge_strengths(graph, order, peel(graph, order)))
   ratings = clusters.rate(graph)
   shares = ratings.map(rating => rating.share)
   Survey { shares, groups: ratings.map(rating => rating.group), clusters }

@@ -3,7 +3,9 @@ import ./src/forests { first_forest }
 import ./src/plain {
   plain_chances, plain_forest_numbers, plain_meetings, plain_required, plain_shares,
 }
-import ./src/samples { Sample, clique, components, connects, exact_cut, graph_of, lumpy_graph }
+import ./src/samples {
+  Sample, clique, components, connects, exact_cut, graph_of, lumpy_graph, strengths_of,
+}
 
 fn thin_with(seed: u64, graph: Graph, budget: Int) -> Thinned {
   var rng = random.new(seed)
@@ -127,7 +129,7 @@ test "two clusters keep as many edges between them as they can expect, rounded u
   draw = each(Draw.all)
   graph = lumpy_graph(seed)
   thinned = draw.seeded(seed, graph, 16 + Int(extra) % 40)
-  for meeting in plain_meetings(graph, heaviest_first(graph)) {
+  for meeting in plain_meetings(graph, strengths_of(graph)) {
     kept = meeting.edges.count(index => thinned.sources.has(index))
     expect (F64(kept) - meeting.edges.sum(index => thinned.chances[index])).abs() < 1.0
   }
@@ -481,7 +483,7 @@ test "every cluster of two or more nodes is tried, where it meets a larger one" 
   draw = each(Draw.all)
   for graph in [graph_of(sample), lumpy_graph(seed)] {
     cuts = draw.seeded(seed, graph, graph.node_count).trial_cuts.filter(cut => cut.kind == :cluster)
-    smaller = plain_meetings(graph, heaviest_first(graph)).map(meeting => meeting.smaller)
+    smaller = plain_meetings(graph, strengths_of(graph)).map(meeting => meeting.smaller)
     expect cuts.map(cut => cut.side).sorted() == smaller.filter(side => side.size > 1).sorted()
   }
 }
@@ -782,9 +784,9 @@ fn fingerprint(seed: u64, graph: Graph, budget: Int) -> u64 {
 
 // These may be renewed. They're here so that no edit changes the answers by accident.
 test "each seed gives the answers that were last recorded" {
-  expect fingerprint(1, lumpy_graph(1), 16) == 10568453031139369573
-  expect fingerprint(2, lumpy_graph(2), 25) == 14276417200219547190
-  expect fingerprint(3, lumpy_graph(3), 50) == 5071855963775600882
+  expect fingerprint(1, lumpy_graph(1), 16) == 3212834505643503911
+  expect fingerprint(2, lumpy_graph(2), 25) == 8240438429660920456
+  expect fingerprint(3, lumpy_graph(3), 50) == 17183868517951260322
   expect fingerprint(4, Graph.new(place_count, Traffic.equal.edges()), 8000) == 7657128989635823823
   expect fingerprint(5, Graph.new(place_count, Traffic.four_towns.edges()), 400)
     == 1637036491938181970

@@ -8,13 +8,14 @@ import thinning {
   CutKind, Edge, Graph, PinnedGraph, Thinned, budget_for, promised_errors, thin, thin_steadily,
 }
 
-type Shape = complete | similarity | hubs | sparse | parallel | wild_weights
+type Shape = complete | similarity | hubs | sparse | parallel | wild_weights | some_larger
 
 fn generate(shape: Shape, edge_count: Size, edit rng: Rng) -> Graph {
   dense_nodes = (2 * edge_count).isqrt()
   match shape {
     :complete => all_pairs(dense_nodes, (_, _) => 1.0)
     :wild_weights => all_pairs(dense_nodes, (_, _) => (200.0 * rng.float() - 100.0).exp())
+    :some_larger => all_pairs(dense_nodes, (a, _) => if a < dense_nodes / 4 { 2.0 } else { 1.0 })
     :similarity => {
       // The points lie in five blobs along a line, and near ones are alike.
       points =

@@ -1,8 +1,6 @@
 // Judges how replaceable each edge is, by how strongly the graph connects its ends.
 //
-// An edge of weight w in forest k has a strength of k * w. It has a path between its ends in each
-// of the first k forests, made of edges that are heavier than it or are its ties, and so weigh at
-// least w / 2. So any cut between those ends weighs at least half of its strength. A cut that
+// Any cut between an edge's ends weighs at least half of its strength (strengths.stet). A cut that
 // separates the ends of a path separates the ends of one of its edges, so merging nodes along the
 // strongest edges first gives such a bound for every pair of nodes.
 
@@ -45,8 +43,8 @@ type Merge { parent: Size, time: Size, strength: F64 }
 // the same group run between the same two clusters, or are loops at the same node.
 pub data Rating { share: F64, group: Size }
 
-pub fn Clusters.new(graph: Graph, forest_numbers: [Size]) -> Clusters {
-  proved require forest_numbers.size == graph.edges.size
+pub fn Clusters.new(graph: Graph, strengths: [F64]) -> Clusters {
+  proved require strengths.size == graph.edges.size
 
   claim never panics
   claim terminates
@@ -54,7 +52,7 @@ pub fn Clusters.new(graph: Graph, forest_numbers: [Size]) -> Clusters {
 
   var links = List.filled_by(graph.edges.size, index => {
     edge = graph.edges[index]
-    (F64(forest_numbers[index]) * edge.weight, u32(edge.a), u32(edge.b))
+    (strengths[index], u32(edge.a), u32(edge.b))
   })
 
   links.sort_by_int(((strength, _, _)) => descending(strength))
@@ -129,7 +127,7 @@ fn Clusters.root(self, node: Size) -> Size {
 }
 
 // Returns the node whose merge first brought the two ends of an edge together, and its strength.
-fn Clusters.junction(self, a: Size, b: Size) -> (Size, F64) {
+pub fn Clusters.junction(self, a: Size, b: Size) -> (Size, F64) {
   proved require a < @nodes.size, b < @nodes.size, a != b, @roots[a] == @roots[b]
 
   claim never panics

@@ -1,10 +1,12 @@
 import random
-import ./forests { heaviest_first, peel }
+import ./forests { heaviest_first }
 import ./graphs { Edge }
 import ./plain { plain_meetings, plain_shares }
-import ./samples { Sample, all_sides, clique, exact_cut, graph_of, lumpy_graph }
+import ./samples {
+  Sample, all_sides, clique, exact_cut, graph_of, lumpy_graph, strengths_of, uneven_graph,
+}
 
-fn clusters_of(graph: Graph) -> Clusters { Clusters(graph, peel(graph, heaviest_first(graph))) }
+fn clusters_of(graph: Graph) -> Clusters { Clusters(graph, strengths_of(graph)) }
 fn ratings_of(graph: Graph) -> List<Rating> { clusters_of(graph).rate(graph) }
 
 // The largest ratio below 2 between two weights, which is 1 unless some are nearly equal.
@@ -13,8 +15,7 @@ fn widest_tie(edges: [Edge]) -> F64 {
   ratios.filter(ratio => 1.0 < ratio < 2.0).max() else 1.0
 }
 
-test "no edge is more of a cut than its share says, but for how much ties differ" (sample: Sample) {
-  graph = graph_of(sample)
+fn expect_shares_bound_cuts(graph: Graph) {
   slack = widest_tie(graph.edges)
   ratings = ratings_of(graph)
   expect ratings.all(rating => 0.0 <= rating.share <= 1.0)
@@ -28,16 +29,23 @@ test "no edge is more of a cut than its share says, but for how much ties differ
   }
 }
 
+test "no edge is more of a cut than its share says, but for how much ties differ" (
+  sample: Sample,
+  seed: u64,
+) {
+  for graph in [graph_of(sample), uneven_graph(seed)] { expect_shares_bound_cuts(graph) }
+}
+
 test "two nodes are joined as strongly as the best path between them" (sample: Sample) {
   graph = graph_of(sample)
-  numbers = peel(graph, heaviest_first(graph))
-  clusters = Clusters(graph, numbers)
+  strengths = strengths_of(graph)
+  clusters = Clusters(graph, strengths)
   for edge in graph.edges.filter(edge => edge.a != edge.b) {
     var best = List.filled(graph.node_count, -1.0)
     best[edge.a] = F64.infinity()
     for _ in 0..graph.node_count {
       for index, step in graph.edges {
-        strength = F64(numbers[index]) * step.weight
+        strength = strengths[index]
         best[step.a] = max(best[step.a], min(best[step.b], strength))
         best[step.b] = max(best[step.b], min(best[step.a], strength))
       }
@@ -64,18 +72,35 @@ test "a loop is rated by its share of the weight at its node" {
   expect ratings_of(graph).map(rating => rating.share) == [0.25, 1.0]
 }
 
-test "the shares are the plain version's" (sample: Sample, seed: u64) {
-  for graph in [graph_of(sample), lumpy_graph(seed)] {
+test "the shares are the plain version's" (seed: u64) {
+  for graph in [lumpy_graph(seed), uneven_graph(seed)] {
     expect ratings_of(graph).map(rating => rating.share)
       == plain_shares(graph, heaviest_first(graph))
   }
+}
+
+// The two add up a bundle in different orders, which shows unless the weights are whole numbers.
+test "with any weights, they differ only by rounding" (sample: Sample) {
+  graph = graph_of(sample)
+  ratings = ratings_of(graph)
+  for index, share in plain_shares(graph, heaviest_first(graph)) {
+    expect (ratings[index].share - share).abs() <= 1e-14 * share
+  }
+}
+
+test "heavier links are rated by their bundle's weight, up to the strength of the two cliques" {
+  // The links come first and make no cycle, so each is in the first forest.
+  (link_count, least, most) = each((3, 6.0, 6.0), (30, 17.0, 22.0))
+  links = List.filled_by(link_count, node => Edge { a: node, b: 40 + node, weight: 2.0 })
+  ratings = ratings_of(Graph.new(80, links + clique(0, 40) + clique(40, 80)))
+  expect ratings[..link_count].all(rating => 2.0 / most <= rating.share <= 2.0 / least)
 }
 
 test "a group is all the edges between two clusters, and no others" (sample: Sample, seed: u64) {
   for graph in [graph_of(sample), lumpy_graph(seed)] {
     groups = ratings_of(graph).map(rating => rating.group)
     indexes = List<Size>.filled_by(groups.size, index => index)
-    for meeting in plain_meetings(graph, heaviest_first(graph)) {
+    for meeting in plain_meetings(graph, strengths_of(graph)) {
       member = meeting.edges.first() else continue
       expect indexes.filter(index => groups[index] == groups[member]) == meeting.edges
     }

@@ -1,12 +1,12 @@
 import random { Rng }
 import ./chances { allot, smallest_budget, ticket_bits }
 import ./dice { LoadedDice }
-import ./forests { first_forest, heaviest_first, peel }
+import ./forests { first_forest, heaviest_first }
 import ./halving
-import ./samples { Sample, exact_cut, graph_of, lumpy_graph }
+import ./samples { Sample, exact_cut, graph_of, lumpy_graph, strengths_of }
 
 fn lines_of(graph: Graph) -> Lines {
-  clusters = Clusters(graph, peel(graph, heaviest_first(graph)))
+  clusters = Clusters(graph, strengths_of(graph))
   Lines(graph, clusters, clusters.rate(graph).map(rating => rating.group))
 }
 

@@ -1,6 +1,6 @@
 // Slow, plain versions of each stage, which share no code with the real ones.
 
-import ./graphs { Graph }
+import ./graphs { Edge, Graph }
 import ./samples { components, connects }
 
 // Peels one forest at a time, as the spec describes it, and returns the edges of each.
@@ -31,15 +31,68 @@ pub fn plain_forest_numbers(graph: Graph, order: [Size]) -> List<Size> {
   numbers
 }
 
+// The strength of each edge's forest alone.
+fn plain_first_strengths(graph: Graph, order: [Size]) -> List<F64> {
+  numbers = plain_forest_numbers(graph, order)
+  List.filled_by(graph.edges.size, index => F64(numbers[index]) * graph.edges[index].weight.abs())
+}
+
+// Whether an edge runs between the clusters that another one's ends are in.
+fn is_beside(edge: Edge, other: Edge, labels: [Int]) -> Bool {
+  [labels[edge.a], labels[edge.b]].sorted() == [labels[other.a], labels[other.b]].sorted()
+}
+
+// The strength at which each edge's ends come together, if the strongest pair of clusters always
+// merges next. A pair is as strong as one of its edges, or as the total weight of those that may
+// rise that far, but no stronger than the last merge.
+fn plain_joins(graph: Graph, strengths: [F64], limits: [F64]) -> List<F64> {
+  indexes = List<Size>.filled_by(graph.edges.size, index => index)
+  var joins = List.filled(graph.edges.size, F64.infinity()), level = F64.infinity()
+  var merged = List<Edge>()
+  loop {
+    labels = components(graph.node_count, merged)
+    open = indexes.filter(index => labels[graph.edges[index].a] != labels[graph.edges[index].b])
+    offers = open.map(index => {
+      bundle = open.filter(other => {
+        limits[index] > 0.0
+          and limits[other] >= limits[index]
+          and is_beside(graph.edges[other], graph.edges[index], labels)
+      })
+
+      max(strengths[index], min(limits[index], bundle.sum(other => graph.edges[other].weight)))
+    })
+
+    best = offers.find_max_by(offer => offer) else return joins
+    level = min(level, offers[best])
+    for index in open { joins[index] = level }
+    merged.push(graph.edges[open[best]])
+  }
+}
+
+// How far each edge may rise: to the strongest edge that touches it and is peeled after it, if
+// that's over a quarter more than the forests alone would give it.
+fn plain_limits(graph: Graph, order: [Size], strengths: [F64]) -> List<F64> {
+  var limits = List.filled(graph.edges.size, 0.0)
+  known = plain_joins(graph, strengths, limits)
+  for at, index in order {
+    ends = [graph.edges[index].a, graph.edges[index].b]
+    later = order[at + 1..].filter(
+      other => ends.has(graph.edges[other].a) or ends.has(graph.edges[other].b)
+    )
+    limit = later.map(other => strengths[other]).max() else 0.0
+    if limit > 1.25 * known[index] { limits[index] = limit }
+  }
+
+  limits
+}
+
 // Where two clusters met, with the indexes of any edges that run between them.
-pub data Meeting { smaller: List<Int>, strength: F64, edges: List<Size> }
+pub data Meeting { smaller: List<Int>, edges: List<Size> }
 
 // Merges lists of nodes along the strongest edges first. Each end of an edge joins the lowest node
 // that it can reach by edges that are as strong.
-pub fn plain_meetings(graph: Graph, order: [Size]) -> List<Meeting> {
-  numbers = plain_forest_numbers(graph, order)
+pub fn plain_meetings(graph: Graph, strengths: [F64]) -> List<Meeting> {
   indexes = List<Size>.filled_by(graph.edges.size, index => index)
-  strengths = indexes.map(index => F64(numbers[index]) * graph.edges[index].weight.abs())
   var clusters = List<List<Int>>.filled_by(graph.node_count, node => [node])
   var meetings = List<Meeting>()
   for index in indexes.sorted_by(index => -strengths[index]) {
@@ -57,7 +110,7 @@ pub fn plain_meetings(graph: Graph, order: [Size]) -> List<Meeting> {
       })
 
       smaller = if first.size <= second.size { first } else { second }
-      meetings.push(Meeting { smaller, strength: strengths[index], edges })
+      meetings.push(Meeting { smaller, edges })
       merged = (first + second).sorted()
       for member in merged { clusters[member] = merged }
     }
@@ -69,11 +122,16 @@ pub fn plain_meetings(graph: Graph, order: [Size]) -> List<Meeting> {
 // An edge's share is of the strength that its clusters met with, and a loop's is of the weight at
 // its node.
 pub fn plain_shares(graph: Graph, order: [Size]) -> List<F64> {
-  meetings = plain_meetings(graph, order)
+  strengths = plain_first_strengths(graph, order)
+  joins = plain_joins(graph, strengths, plain_limits(graph, order, strengths))
   List.filled_by(graph.edges.size, index => {
     edge = graph.edges[index]
-    whole = meetings.first_where(meeting => meeting.edges.has(index))?.strength
-      else graph.edges.filter(other => edge.a == other.a or edge.a == other.b).sum(at => at.weight)
+    whole = if edge.a != edge.b {
+      joins[index]
+    } else {
+      graph.edges.filter(other => edge.a == other.a or edge.a == other.b).sum(at => at.weight)
+    }
+
     if edge.weight == 0.0 { 0.0 } else { edge.weight / whole }
   })
 }

@@ -2,7 +2,9 @@
 
 import math
 import random
+import ./forests { heaviest_first, peel }
 import ./graphs { Edge, Graph, max_weight }
+import ./strengths { edge_strengths }
 
 // With so few nodes and weights, generated graphs have loops, repeated edges, bridges, and weights
 // that are equal or nearly so.
@@ -50,6 +52,26 @@ pub fn lumpy_graph(seed: u64) -> Graph {
   })
 
   Graph.new(16, edges)
+}
+
+// A dense graph on a sample's nodes, in which some places are two or four times as large as
+// others. The forests alone would underrate their edges.
+pub fn uneven_graph(seed: u64) -> Graph {
+  var rng = random.new(seed)
+  sizes = List.filled_by(sample_nodes, _ => [1.0, 1.0, 2.0, 4.0][rng.below(4)])
+  edges = List.filled_by(60, _ => {
+    a = rng.below(sample_nodes)
+    b = rng.below(sample_nodes)
+    Edge { a, b, weight: sizes[a] * sizes[b] }
+  })
+
+  Graph.new(sample_nodes, edges)
+}
+
+// The real strengths, for the tests of what's made from them.
+pub fn strengths_of(graph: Graph) -> List<F64> {
+  order = heaviest_first(graph)
+  edge_strengths(graph, order, peel(graph, order))
 }
 
 // An edge of weight 1 between each two of the nodes from `from` to `to - 1`.
