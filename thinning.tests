@@ -927,6 +927,21 @@ test "pins that connect the places need just one more edge" {
   expect draw.pinned(1, pinned, 400).edges.size == 400
 }
 
+// The mean size of the errors on the random halves, over seeds 1 to 20.
+fn Draw.error_of_halves(self, pinned: PinnedGraph, budget: Int) -> F64 {
+  mean_error(List.filled_by(20, at => @pinned(u64(at + 1), pinned, budget)), :random_half)
+}
+
+test "with a place's roads pinned, a tight budget keeps a random half within 12%" {
+  set_time_limit(120s)
+  draw = each(Draw.all)
+  pinned_weight = each(1.0, 0.001)
+  graph = Graph.new(place_count, traffic((a, _) => if a == 0 { pinned_weight } else { 1.0 }))
+  pinned = PinnedGraph(graph, List.filled_by(399, pin => pin))
+  expect draw.pinned(1, pinned, 399) fails BudgetTooSmall { needed: 400 }
+  for budget in [600, 798] { expect draw.error_of_halves(pinned, budget) <= 0.12 }
+}
+
 test "a pin that weighs nothing costs the link beside it its certainty only at the smallest budget" {
   links = [Edge { a: 0, b: 10, weight: 0.5 }, Edge { a: 1, b: 11, weight: 0.0 }]
   graph = Graph.new(20, links + clique(0, 10) + clique(10, 20))
