@@ -942,6 +942,40 @@ test "with a place's roads pinned, a tight budget keeps a random half within 12%
   for budget in [600, 798] { expect draw.error_of_halves(pinned, budget) <= 0.12 }
 }
 
+test "so does one with every twentieth road pinned" {
+  set_time_limit(120s)
+  draw = each(Draw.all)
+  graph = equal_traffic()
+  pinned = PinnedGraph(graph, List.filled_by(3990, at => 20 * at))
+  expect draw.pinned(1, pinned, 3996) fails BudgetTooSmall { needed: 3997 }
+  expect draw.error_of_halves(pinned, 4300) <= 0.12
+}
+
+test "every other place above the smallest budget makes the next heaviest forest edge certain" {
+  weights = [8.0, 4.0, 2.0, 0.0, 0.0, 0.0] + List.filled(30, 1.0)
+  edges =
+    List.filled_by(36, index => Edge { a: index % 3, b: index % 3 + 1, weight: weights[index] })
+  graph = Graph.new(4, edges)
+  pinned = PinnedGraph(graph, [3, 4, 5])
+  draw = each(Draw.all)
+  expect draw.pinned(1, pinned, 3) fails BudgetTooSmall { needed: 4 }
+
+  (budget, count) = each((4, 0), (5, 1), (6, 1), (7, 2), (8, 2), (9, 3))
+  for index, chance in draw.pinned(1, pinned, budget).chances {
+    expect (chance == 1.0) == (index < count or index is 3..=5)
+  }
+}
+
+test "a weightless pin costs a heavy road between towns its certainty only at the smallest budget" {
+  roads = [1000.0, 0.0].map(weight => Edge { a: 0, b: 100, weight })
+  graph = Graph.new(200, clique(0, 100) + clique(100, 200) + roads)
+  pinned = PinnedGraph(graph, [9901])
+  draw = each(Draw.all)
+  expect draw.pinned(1, pinned, 199) fails BudgetTooSmall { needed: 200 }
+  expect 0.0 < draw.pinned(1, pinned, 200).chances[9900] < 1.0
+  expect draw.pinned(1, pinned, 201).chances[9900] == 1.0
+}
+
 test "a pin that weighs nothing costs the link beside it its certainty only at the smallest budget" {
   links = [Edge { a: 0, b: 10, weight: 0.5 }, Edge { a: 1, b: 11, weight: 0.0 }]
   graph = Graph.new(20, links + clique(0, 10) + clique(10, 20))
@@ -984,6 +1018,20 @@ test "with any pins, every budget that's accepted keeps them, and all the other 
     }
 
     expect draw.pinned(seed, PinnedGraph(graph, pins.reversed() + pins), budget) == thinned
+  }
+}
+
+test "with any pins, the edges outside the first forest aren't starved of the spare places" (
+  picks: List<u8>,
+) {
+  graph = Graph.new(20, clique(0, 20))
+  pins = pins_among(graph, picks.first_items(40))
+  least = least_pinned_budget(graph, pins)
+  for spare in 0..=40 {
+    // An even part of half of the spare places would be twice this.
+    lowest = F64(spare) / 4.0 / F64(graph.edges.size)
+    expect Draw.ordinary.pinned(0, PinnedGraph(graph, pins), least + spare).chances
+      .all(chance => chance >= lowest)
   }
 }
 

@@ -76,6 +76,9 @@ pub fn Backbone.required_at(self, budget: Size) -> List<Bool> {
     if flag { result[index] }
   }
 
+  // The other edges are left at least half of the places above the smallest budget, rounded down.
+  claim budget - smallest_budget(result) >= (budget - @smallest_budget()) / 2
+
   var is_required = copy @is_essential
   for index in @spares.first_items(budget - @smallest_budget()) { is_required[index] = true }
   is_required
