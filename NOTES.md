@@ -20,7 +20,8 @@ Rules 1 to 6 and 8 hold of both draws, the ordinary one and the steady one. Pins
 - The components need a spanning forest, and any other edge needs some chance of being kept. So the smallest budget holds the pins, the fewest edges that make them span the components, and one more if there are other edges. Any less is refused, with the smallest budget that would do.
 - Any edge can be pinned, by its place in the graph's list, and takes one place in the budget. That pins no other edge between the same nodes. The order of the pins changes no answer, and nor do repeats.
 - A pin that isn't the place of an edge is refused, and the failure names the first such number in the caller's list.
-- Pins are kept as well as the first forest, and don't change how replaceable the other edges are judged to be. Only if the budget can't hold both, and a place for the rest, do edges of that forest stop being certain. Those are the lightest that the pins can stand in for, and as few as will do.
+- Pins don't change how replaceable the other edges are judged to be. At the smallest budget, they stand in for as many of the first forest's edges as they can, lightest first.
+- Of the places above the smallest budget, half, rounded up, make more of the first forest certain, heaviest first, until all of it is. Nearly equal weights are ties there too. The other places are shared in the usual way among the remaining edges, including what's left of that forest.
 - The package chooses the trial cuts, and the caller may add more.
 - The random numbers come as a `random.Rng` that the caller seeds.
 - Weights below 1e-308 are accepted, though they have too few digits to be scaled up truly: 5e-324 with a chance of 0.75 stays 5e-324.

@@ -121,7 +121,7 @@ Choose `thin_steadily` if the nodes' weights matter, as when you divide by them,
 | A typical random half's error | 0.9% | 0.8% |
 
 ## How it works
-1. It peels off spanning forests, heaviest edges first, until no edge is left (src/forests.stet). Nearly equal weights count as ties, whatever their unit, so the first forest may not be the very heaviest. It's always kept, and so are the pins. If the budget is too tight for both, the forest's lightest edges that the pins can stand in for take their chances with the rest (src/pins.stet).
+1. It peels off spanning forests, heaviest edges first, until no edge is left (src/forests.stet). Nearly equal weights count as ties, whatever their unit, so the first forest may not be the very heaviest. With no pins, it's always kept. Pins are always kept too, and at the smallest budget they stand in for as many of its edges as they can, lightest first. Half of the places above that budget, rounded up, make those certain again, heaviest first (src/pins.stet).
 2. An edge of weight w in forest k has a strength of k × w, and any cut between its ends weighs at least half of that, since its ties may be lighter than it is. That overlooks its lighter alternatives, so the heavier edges between two clusters are also judged together, by their total weight (src/strengths.stet). Chaining those strengths gives each edge a share, and no edge is more than twice its share of any cut (src/clusters.stet).
 3. The rest of the budget becomes chances in proportion to those shares, up to 1 (src/chances.stet).
 4. Pivotal sampling picks exactly that many edges with exactly those chances (src/lottery.stet), and each one's weight is divided by its chance.
@@ -150,6 +150,7 @@ The smallest budget is the number of pins, plus the fewest other edges that it t
 It's also proved that:
 - `Graph.new` accepts just the graphs described in the table of calls.
 - `PinnedGraph.new` pins just the edges that it's given, once each. It refuses just the lists with a number that isn't an edge's index, and names the first such number.
+- When the certain edges are chosen, the others are left at least half of the places above the smallest budget, rounded down. That the chances follow this choice is only tested.
 - `cut_weight` adds up just the edges that cross its cut.
 - `worst_error` is the largest of the errors' sizes, if none is NaN.
 - When the edges are sorted for peeling, each comes before every lighter one of half its weight or less. That the forests follow this order is only tested.
@@ -166,7 +167,7 @@ It's also proved that:
 - That the steady draw's errors and promises are small, and so the budgets for a tolerance. They're held to limits on six shapes of traffic among 400 places.
 - **That cuts stay close.** The proofs would allow any chances that are above 0, keep a spanning forest and add up to the budget. The forests, shares and chances are compared with slow, plain versions (src/plain.tests), both alone and through `thin`. With up to 100,000 edges, the chances are also compared with exact fractions. In both draws, two clusters have to keep the number of edges between them that they can expect, rounded up or down. On one graph of uneven cliques, the errors are held to limits, and compared with an even coin's. They're also held to limits on several shapes of traffic among 400 places.
 - That an empty list of pins, their order and their repeats change no result.
-- That the first forest is kept beside the pins as far as the budget allows, and that the other edges' chances follow their shares. Those are compared with a plain version. The promises are checked with generated pins at every budget.
+- Which of the first forest's edges are certain beside the pins, and that the other edges' chances follow their shares. Those are compared with a plain version. The promises are checked with generated pins at every budget, and the random halves are held to a limit at three tight budgets.
 - That nearly equal weights count as ties. The proofs would allow a strict order. On generated graphs whose weights are within 1% of each other, no node may expect over twice the average number of edges.
 - That edges which are about as replaceable get chances about in proportion to their weights. On generated graphs with a few larger places, or heavier roads between two towns, none outside the first forest may get over twice another's chance for its weight.
 - That no edge is more than twice its share of a cut, on every cut of small graphs.

@@ -64,8 +64,9 @@ pub fn Backbone.smallest_budget(self) -> Size { smallest_budget(@is_essential) }
 
 // Returns a flag for each edge, set if it's essential, or is a spare that the budget has room for.
 //
-// The components don't need the spares. But a pin may weigh nothing, so it only takes the place of
-// a real connection when it has to.
+// The components don't need the spares, but a pin may weigh nothing, so they come back from the
+// first place above the smallest budget. They only get every other place, or the one place that was
+// left would have to stand for all of the other edges.
 pub fn Backbone.required_at(self, budget: Size) -> List<Bool> {
   proved require @smallest_budget() <= budget <= @is_essential.size
 
@@ -80,6 +81,7 @@ pub fn Backbone.required_at(self, budget: Size) -> List<Bool> {
   claim budget - smallest_budget(result) >= (budget - @smallest_budget()) / 2
 
   var is_required = copy @is_essential
-  for index in @spares.first_items(budget - @smallest_budget()) { is_required[index] = true }
+  room = (budget - @smallest_budget()).ceil_div(2)
+  for index in @spares.first_items(room) { is_required[index] = true }
   is_required
 }

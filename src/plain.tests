@@ -136,20 +136,23 @@ pub fn plain_shares(graph: Graph, order: [Size]) -> List<F64> {
   })
 }
 
-// Starts with the pins and the first forest. While those leave no place for the other edges, drops
-// the lightest one that isn't pinned and that the components can do without.
+// Starts with the pins and the first forest, and drops each of that forest's edges, lightest first,
+// that isn't pinned and that the components can do without. Then the first, third, fifth and so on
+// of the places above the smallest budget each bring back the heaviest one.
 pub fn plain_required(graph: Graph, order: [Size], pins: [Int], budget: Size) -> List<Bool> {
   forest = peel_plainly(graph, order).first() else []
   var kept = order.filter(index => pins.has(index) or forest.has(index))
   for index in reverse forest {
     others = kept.filter(other => other != index)
     edges = others.map(other => graph.edges[other])
-    if kept.size >= budget
-        and budget < graph.edges.size
-        and not pins.has(index)
-        and connects(graph.node_count, edges, graph.edges[index]) {
+    if not pins.has(index) and connects(graph.node_count, edges, graph.edges[index]) {
       kept = others
     }
+  }
+
+  smallest = kept.size + 1
+  for _ in smallest + 1..=budget by 2 {
+    if forest.first_where(index => not kept.has(index)) is some(index) { kept.push(index) }
   }
 
   List.filled_by(graph.edges.size, index => kept.has(index))
