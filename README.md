@@ -46,7 +46,7 @@ fn main() {
 
 `thin` promises no size of error, and a cut that wasn't tried may be further off. Its errors shrink roughly with the square root of the budget, and single nodes usually have the largest. If they're too large, raise the budget or use the steady draw. Don't draw again until they look good, since choosing among draws changes the expected weights.
 
-Single nodes can be further off than if edges were dropped evenly, when the budget is barely more than an edge for each node.
+**Any budget near the smallest gives large errors,** with or without pins, since a few edges have to stand for all those that aren't certain. Equal traffic among 400 places needs 400 edges, but a typical random half is then 99% off, and still 11% at 450. Single nodes can be further off there than if edges were dropped evenly.
 
 The same graph, pins, budget and seed give the same answers, but only within one version of this package. The chances, kept edges, cluster cuts, promises and budgets for a tolerance can differ from an earlier version's, so renew any that you've recorded when you upgrade.
 
@@ -73,11 +73,16 @@ fn main() {
   errors = thinned.trial_cuts[..400].map(cut => cut.error.abs())  // The first cuts are the nodes'.
   Console.print("{thinned.edges.size} of {graph.edges.size} edges")  // 8397 of 79800 edges
   Console.print("largest promise: {(promises.max() else 0.0).to_fixed(3)}")  // largest promise: 0.100
-  Console.print("largest error: {(errors.max() else 0.0).to_fixed(3)}")  // largest error: 0.032
+  Console.print("worst place: {(errors.max() else 0.0).to_fixed(3)}")  // worst place: 0.032
+
+  // The tolerance doesn't cover larger cuts, so look at all of the trial cuts too.
+  Console.print("worst cut: {thinned.worst_error().to_fixed(3)}")  // worst cut: 0.032
 }
 ```
 
 **Only single nodes are promised anything, and only in the steady draw.** A cut around two or more nodes has no limit. A node's weight is the cut around it, so loops don't count. Its promise covers the rounding in its trial cut's `error`, even for weights below 1e-308.
+
+**Near-duplicate nodes can let a poor graph meet the tolerance.** Give the example's edges (0, 1), (2, 3) and so on a weight of 100,000. Each place's weight is then nearly all in one certain edge, so a tolerance of 0.1 takes only 431 edges. No place is over 5% off, but over 20 seeds the worst trial cut is 520% to 840% off. `worst_error()` shows that, and the cure is a larger budget: with 8,000 edges, it's under 5%.
 
 A promise is the worst case, and a typical error is far smaller. It's 0 if each of the node's edges is certain, weighs nothing or is a loop. Otherwise it's the weight of one or a few of the node's kept edges, however nearly certain they are. So if a node has only a few dozen edges, a tolerance of 10% can take nearly all of the graph.
 
@@ -109,6 +114,8 @@ fn main() {
 A pinned edge is in every result at its original weight, with a chance of 1, and takes one place in the budget. Any edge can be pinned, even a loop or one of weight 0. The order of the pins doesn't matter, nor do repeats, and an empty list is the same as no pins.
 
 The budget has to hold the pins, enough other edges to connect what was connected, and one more if any are left. Otherwise the call fails with `BudgetTooSmall { needed }`. One edge for each node and one for each pin is always accepted.
+
+Allow well more than that. Near the smallest budget the errors are large, and **a light pin can cost a heavy link its certainty.** If two towns are joined by an edge of weight 1,000 and a pinned one of weight 0, the pin is enough to connect them, so at the smallest budget the heavy edge is nearly always dropped. Every second place above that budget, starting with the first, makes one such link certain again.
 
 ### Which draw to choose
 Choose `thin_steadily` if the nodes' weights matter, as when you divide by them, or if you need a guarantee. Choose `thin` if only larger cuts matter and you want the speed. For the same seed, the two keep different edges.

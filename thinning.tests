@@ -747,6 +747,19 @@ test "a tolerance of 10% takes at most 20,000 edges of traffic, or 24,000 in fou
   _ = steady_draws(graph, budget)
 }
 
+test "near-duplicate places meet a tolerance with a poor graph, and a larger budget cures it" {
+  set_time_limit(120s)
+  edges = traffic((a, b) => if a % 2 == 0 and b == a + 1 { 100_000.0 } else { 1.0 })
+  graph = Graph.new(place_count, edges)
+  expect budget_for(graph, 0.1) == 431
+  for thinned in steady_draws(graph, 431) {
+    expect thinned.trial_cuts[..place_count].all(cut => cut.error.abs() <= 0.05)
+    expect 5.2 <= thinned.worst_error() <= 8.4
+  }
+
+  expect steady_draws(graph, traffic_budget).all(thinned => thinned.worst_error() < 0.05)
+}
+
 test "no tolerance takes every edge that matters, and an infinite one the smallest budget" {
   expect budget_for(five_nodes(), 0.0) == 10
   expect budget_for(five_nodes(), F64.infinity()) == 5
