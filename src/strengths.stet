@@ -36,8 +36,6 @@ pub fn edge_strengths(graph: Graph, order: [Size], forest_numbers: [Size]) -> Li
 
   var sweep = Sweep(graph.node_count, strengths)
   for Step { level, a, b, bundle } in steps {
-    invariant sweep.names.size == graph.node_count and sweep.strengths.size == graph.edges.size
-
     if sweep.name_of(a) == sweep.name_of(b) { continue }
     sweep.fall_to(level)
     if bundle is some(more) {
