@@ -115,7 +115,7 @@ A pinned edge is in every result at its original weight, with a chance of 1, and
 
 The budget has to hold the pins, enough other edges to connect what was connected, and one more if any are left. Otherwise the call fails with `BudgetTooSmall { needed }`. One edge for each node and one for each pin is always accepted.
 
-Allow well more than that. Near the smallest budget the errors are large, and **a light pin can cost a heavy link its certainty.** If two towns are joined by an edge of weight 1,000 and a pinned one of weight 0, the pin is enough to connect them, so at the smallest budget the heavy edge is nearly always dropped. Every second place above that budget, starting with the first, makes one such link certain again.
+Allow well more than that. Near the smallest budget the errors are large, and **a light pin can cost a heavy link its certainty.** If two towns are joined by an edge of weight 1,000 and a pinned one of weight 0, the pin is enough to connect them, so at the smallest budget the heavy edge is nearly always dropped. Larger budgets make such links certain again, heaviest first, at one for every two more places.
 
 ### Which draw to choose
 Choose `thin_steadily` if the nodes' weights matter, as when you divide by them, or if you need a guarantee. Choose `thin` if only larger cuts matter and you want the speed. For the same seed, the two keep different edges.
