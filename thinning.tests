@@ -1109,3 +1109,113 @@ test "with any pins, the budget for a tolerance meets it, and one edge fewer doe
     expect pinned.budget_for(-0.1) fails InvalidTolerance {}
   }
 }
+
+// A graph whose towns are known beforehand, and not found by the package.
+data Region { graph: Graph, town_of: List<Int> }
+
+// For each two towns whose roads are the only way between them, the indexes of those roads.
+fn Region.lone_connections(self) -> List<List<Size>> {
+  var roads = Map<(Int, Int), List<Size>>()
+  for index, edge in @graph.edges {
+    (s, t) = (@town_of[edge.a], @town_of[edge.b])
+    if s != t { roads.get_or_insert((min(s, t), max(s, t)), []).push(index) }
+  }
+
+  ways = roads.keys().map(((a, b)) => Edge { a, b, weight: 1.0 })
+  town_count = Set.of(@town_of).size
+  ways
+    .filter(way => not connects(town_count, ways.filter(other => other != way), way))
+    .map(way => roads[(way.a, way.b)])
+}
+
+// Returns how many of these roads were kept, and checks that against their chances.
+fn expect_rounded_count(thinned: Thinned, roads: [Size]) -> Size {
+  kept = roads.count(index => thinned.sources.has(index))
+  expect (F64(kept) - roads.sum(index => thinned.chances[index])).abs() < 1.0
+  kept
+}
+
+// Towns of 50 places, where place p is in town p mod their number. Road k joins the kth places of
+// two neighbors.
+fn towns_of_fifty(neighbors: [(Int, Int)], road_count: Size, weight: F64) -> Region {
+  count = neighbors.size + 1
+  var edges = clique(0, 50 * count).filter(edge => edge.a % count == edge.b % count)
+  for (s, t) in neighbors {
+    for k in 0..road_count {
+      edges.push(Edge { a: count * k + min(s, t), b: count * k + max(s, t), weight })
+    }
+  }
+
+  edges.sort_by(edge => (edge.a, edge.b))
+  town_of = List.filled_by(50 * count, place => place % count)
+  Region { graph: Graph.new(town_of.size, edges), town_of }
+}
+
+fn in_a_row(towns: [Int]) -> List<(Int, Int)> {
+  List.filled_by(towns.size - 1, at => (towns[at], towns[at + 1]))
+}
+
+fn eight_towns() -> Region { towns_of_fifty(in_a_row([0, 1, 2, 3, 4, 5, 6, 7]), 30, 0.1) }
+
+// Makes both draws for seeds 1 to 20, and checks how many roads each two neighbors keep.
+fn Region.checked_draws(
+  self,
+  budget: Int,
+  fewest: Int,
+  most: Int,
+  pins: [Int] = [],
+) -> List<Thinned> {
+  pinned = PinnedGraph(@graph, pins)
+  connections = @lone_connections()
+  expect connections.size == Set.of(@town_of).size - 1
+
+  draws =
+    Draw.all.flat_map(draw => List.filled_by(20, at => draw.pinned(u64(at + 1), pinned, budget)))
+  for thinned in draws {
+    for roads in connections {
+      expect fewest <= expect_rounded_count(thinned, roads) <= most
+    }
+  }
+
+  draws
+}
+
+test "eight towns in a row keep 8 or 9 roads between neighbors, within 10% of their weight" {
+  region = eight_towns()
+  for thinned in region.checked_draws(3000, 8, 9) {
+    for last in 0..7 {
+      side = List.filled_by(400, place => place).filter(place => region.town_of[place] <= last)
+      expect 2.7 <= cut_weight(thinned.edges, side) <= 3.3
+    }
+  }
+}
+
+test "three towns keep 7 or 8 roads between neighbors, when the last is in the middle" {
+  _ = towns_of_fifty(in_a_row([0, 2, 1]), 30, 0.1).checked_draws(1000, 7, 8)
+}
+
+test "seven towns around another each keep 8 or 9 roads to it" {
+  _ = towns_of_fifty(List.filled_by(7, town => (town, 7)), 30, 0.1).checked_draws(3000, 8, 9)
+}
+
+test "towns in a mixed row keep 4 or 5 roads that are as heavy as their streets" {
+  _ = towns_of_fifty(in_a_row([0, 7, 1, 6, 2, 5, 3, 4]), 15, 1.0).checked_draws(2000, 4, 5)
+}
+
+test "eight towns keep 8 or 9 roads with the edges reversed, or with their ends swapped" {
+  Region { graph, town_of } = eight_towns()
+  swapped = graph.edges.map(edge => Edge { ..edge, a: edge.b, b: edge.a })
+  edges = each(graph.edges.reversed(), swapped)
+  _ = Region { graph: Graph.new(400, edges), town_of }.checked_draws(3000, 8, 9)
+}
+
+test "eight towns keep 8 to 10 roads with every hundredth edge pinned" {
+  region = eight_towns()
+  pins = List.filled_by(region.graph.edges.size.ceil_div(100), at => 100 * at)
+  _ = region.checked_draws(3000, 8, 10, pins)
+}
+
+test "a tolerance of 10% takes at most 9,000 edges of equal traffic, or 7,000 with larger places" {
+  expect budget_for(equal_traffic(), 0.1) <= 9000
+  expect budget_for(Graph.new(place_count, ten_larger_places(1.5)), 0.1) <= 7000
+}
