@@ -1219,3 +1219,61 @@ test "a tolerance of 10% takes at most 9,000 edges of equal traffic, or 7,000 wi
   expect budget_for(equal_traffic(), 0.1) <= 9000
   expect budget_for(Graph.new(place_count, ten_larger_places(1.5)), 0.1) <= 7000
 }
+
+// Two to seven towns, each a neighbor of some earlier one, and at times a ring among them. The
+// roads between two weigh at most an eighth of what any place has in its town, though one may be
+// heavier than a street. The places' numbers, the edges' order and their ends are all shuffled.
+fn generated_region(edit rng: Rng) -> Region {
+  sizes = List.filled_by(2 + rng.below(6), _ => 20 + rng.below(15))
+  starts = List.filled_by(sizes.size + 1, town => sizes[..town].sum())
+  jitter = [0.0, 0.0, 0.2][rng.below(3)]
+  var edges = List<Edge>(), town_of = List.filled(sizes.sum(), 0)
+  var names = List.filled_by(town_of.size, place => place)
+  rng.shuffle(edit names)
+  for town in 0..sizes.size {
+    weight = [1.0, 1.0, 1.5, 10.0][rng.below(4)]
+    edges += clique(starts[town], starts[town + 1]).map(edge => Edge { ..edge, weight })
+    for place in starts[town]..starts[town + 1] { town_of[names[place]] = town }
+  }
+
+  var neighbors = List.filled_by(sizes.size - 1, at => (rng.below(at + 1), at + 1))
+  if sizes.size > 3 and rng.chance(0.3) { neighbors.push_unique((0, sizes.size - 1)) }
+
+  // There are only two kinds of connection, so that several are often just as strong.
+  kinds = List.filled_by(2, _ => (2 + rng.below(20), [0.0, 0.01, 1.0, 2.0][rng.below(4)]))
+  for (s, t) in neighbors {
+    (road_count, total) = kinds[rng.below(2)]
+    for _ in 0..road_count {
+      (a, b) = (starts[s] + rng.below(sizes[s]), starts[t] + rng.below(sizes[t]))
+      edges.push(Edge { a, b, weight: total / F64(road_count) })
+    }
+  }
+
+  rng.shuffle(edit edges)
+  for edit edge in edges {
+    (a, b) = if rng.chance(0.5) { (edge.a, edge.b) } else { (edge.b, edge.a) }
+    edge = Edge { a: names[a], b: names[b], weight: edge.weight * (1.0 + jitter * rng.float()) }
+  }
+
+  Region { graph: Graph.new(town_of.size, edges), town_of }
+}
+
+test "roads that are the only way between two towns are kept as their chances add up, rounded" (
+  seed: u64,
+  picks: List<u16>,
+) {
+  var rng = random.new(seed)
+  region = generated_region(edit rng)
+  graph = region.graph
+  for pins in [List<Int>(), picks.map(pick => Int(pick) % graph.edges.size)] {
+    pinned = PinnedGraph(graph, pins)
+    budget = graph.node_count + pinned.pins.size + rng.below(graph.edges.size / 2)
+    for draw in Draw.all {
+      thinned = draw.pinned(seed, pinned, budget)
+      for roads in region.lone_connections() { _ = expect_rounded_count(thinned, roads) }
+      if draw == :steady {
+        expect_promises_kept(thinned, pinned.promised_errors(budget))
+      }
+    }
+  }
+}

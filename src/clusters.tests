@@ -3,7 +3,8 @@ import ./forests { heaviest_first }
 import ./graphs { Edge }
 import ./plain { plain_meetings, plain_shares }
 import ./samples {
-  Sample, all_sides, clique, exact_cut, graph_of, lumpy_graph, strengths_of, uneven_graph,
+  Sample, all_sides, clique, components, exact_cut, graph_of, lumpy_graph, strengths_of,
+  uneven_graph,
 }
 
 fn clusters_of(graph: Graph) -> Clusters { Clusters(graph, strengths_of(graph)) }
@@ -103,6 +104,25 @@ test "a group is all the edges between two clusters, and no others" (sample: Sam
     for meeting in plain_meetings(graph, strengths_of(graph)) {
       member = meeting.edges.first() else continue
       expect indexes.filter(index => groups[index] == groups[member]) == meeting.edges
+    }
+  }
+}
+
+// Any strengths will do, and a sample's weights have many ties.
+test "the edges of a cut are one group, if they all run between the same two clusters" (
+  sample: Sample,
+) {
+  graph = graph_of(sample)
+  strengths = graph.edges.map(edge => edge.weight)
+  groups = Clusters(graph, strengths).rate(graph).map(rating => rating.group)
+  indexes = List<Size>.filled_by(groups.size, index => index)
+  for side in all_sides() {
+    cut = indexes.filter(index => side.has(graph.edges[index].a) != side.has(graph.edges[index].b))
+    strongest = cut.map(index => strengths[index]).max() else continue
+    labels = components(graph.node_count, graph.edges.filter(edge => edge.weight > strongest))
+    ends = cut.flat_map(index => [labels[graph.edges[index].a], labels[graph.edges[index].b]])
+    if Set.of(ends).size == 2 {
+      expect indexes.filter(index => groups[index] == groups[cut[0]]) == cut
     }
   }
 }
