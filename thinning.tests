@@ -751,7 +751,12 @@ test "near-duplicate places meet a tolerance with a poor graph, and a larger bud
   set_time_limit(120s)
   edges = traffic((a, b) => if a % 2 == 0 and b == a + 1 { 100_000.0 } else { 1.0 })
   graph = Graph.new(place_count, edges)
-  expect budget_for(graph, 0.1) == 431
+  expect budget_for(graph, 0.1) == 423
+  for thinned in steady_draws(graph, 423) {
+    expect thinned.trial_cuts[..place_count].all(cut => cut.error.abs() <= 0.07)
+    expect 7.3 <= thinned.worst_error() <= 7.4
+  }
+
   for thinned in steady_draws(graph, 431) {
     expect thinned.trial_cuts[..place_count].all(cut => cut.error.abs() <= 0.05)
     expect 5.2 <= thinned.worst_error() <= 8.4
@@ -797,12 +802,12 @@ fn fingerprint(seed: u64, graph: Graph, budget: Int) -> u64 {
 
 // These may be renewed. They're here so that no edit changes the answers by accident.
 test "each seed gives the answers that were last recorded" {
-  expect fingerprint(1, lumpy_graph(1), 16) == 3212834505643503911
-  expect fingerprint(2, lumpy_graph(2), 25) == 8240438429660920456
-  expect fingerprint(3, lumpy_graph(3), 50) == 17183868517951260322
-  expect fingerprint(4, Graph.new(place_count, Traffic.equal.edges()), 8000) == 7657128989635823823
+  expect fingerprint(1, lumpy_graph(1), 16) == 7026834233166853938
+  expect fingerprint(2, lumpy_graph(2), 25) == 4472484231689794824
+  expect fingerprint(3, lumpy_graph(3), 50) == 17112596647942284413
+  expect fingerprint(4, Graph.new(place_count, Traffic.equal.edges()), 8000) == 11407802851097439464
   expect fingerprint(5, Graph.new(place_count, Traffic.four_towns.edges()), 400)
-    == 1637036491938181970
+    == 16923172592300064728
 }
 
 fn Draw.pinned(self, seed: u64, pinned: PinnedGraph, budget: Int) -> Thinned {
@@ -894,7 +899,7 @@ test "an empty list of pins is the same as none" {
   }
 
   expect pinned.promised_errors(traffic_budget) == promised_errors(graph, traffic_budget)
-  expect pinned.budget_for(0.1) == 8397 and budget_for(graph, 0.1) == 8397
+  expect pinned.budget_for(0.1) == 6413 and budget_for(graph, 0.1) == 6413
 }
 
 fn five_roads() -> Graph {

@@ -4,10 +4,9 @@
 // separates the ends of a path separates the ends of one of its edges, so merging nodes along the
 // strongest edges first gives such a bound for every pair of nodes.
 
-import graph { UnionFind }
 import ./cuts { is_side }
 import ./forests { descending }
-import ./graphs { Graph }
+import ./graphs { Graph, max_size }
 
 // A union-find that remembers its merges. The smaller cluster always goes under the larger one and
 // paths are never shortened, so a tree is at most log2(nodes) deep.
@@ -15,13 +14,15 @@ pub type Clusters { nodes: List<Node>, roots: ProofOnly<List<Size>> }
   // Each step toward a root is by a later merge, so no path has a cycle.
   claim every node in @nodes {
     if node.merge is some(merge) {
-      merge.parent < @nodes.size and merge.time < @nodes[merge.parent].merge_time()
+      merge.parent < @nodes.size
+        and node.cluster_size < merge.time <= @nodes[merge.parent].cluster_size
     }
   }
   // `roots` has the root of each node's tree, and the trees' sizes add up to all of the nodes.
   claim @roots.size == @nodes.size and every at, node in @nodes {
     @roots[at] == if node.merge is some(merge) { @roots[merge.parent] } else { at }
   }
+  claim every root in @roots { root < @roots.size and @roots[root] == root }
   claim @nodes.sum(node => node.size_as_root()) == @nodes.size
 
 pub spec fn Clusters.node_count(self) -> Int { @nodes.size }
@@ -37,12 +38,19 @@ spec fn Node.size_as_root(self) -> Int {
 
 // The merge is the one that put this node's cluster under another, and is none for a root.
 type Node { cluster_size: Size = 1, merge: Merge? = none }
+  claim @cluster_size >= 1
+
+// Time is told by the size of the cluster that a merge makes, since clusters only grow.
 type Merge { parent: Size, time: Size, strength: F64 }
 
 // The share is from 0 to 1, and the edge is at most twice that of any cut that it crosses. Edges in
 // the same group run between the same two clusters, or are loops at the same node.
 pub data Rating { share: F64, group: Size }
 
+// Only neighbors are merged, so every cluster is connected. That's why edges that are the only way
+// between two clusters are a group of their own. If the ends of a row were merged first, the middle
+// would join them by one group, and a draw could favor its edges to one end over those to the
+// other.
 pub fn Clusters.new(graph: Graph, strengths: [F64]) -> Clusters {
   proved require strengths.size == graph.edges.size
 
@@ -50,62 +58,169 @@ pub fn Clusters.new(graph: Graph, strengths: [F64]) -> Clusters {
   claim terminates
   claim result.cover(graph)
 
-  var links = List.filled_by(graph.edges.size, index => {
-    edge = graph.edges[index]
-    (strengths[index], u32(edge.a), u32(edge.b))
-  })
-
-  links.sort_by_int(((strength, _, _)) => descending(strength))
-  var clusters = Clusters {
-    nodes: List.filled(graph.node_count, Node {}),
-    roots: proof_only(range_list(0, graph.node_count)),
-  }
-
-  // Clusters that meet at the same strength all join the one with their lowest node. If they paired
-  // off instead, some node would be in the smaller cluster many times, and each time adds to its
-  // promise. To find that node, `trees` runs ahead to the last link of this strength.
-  var trees = UnionFind.new(), ahead = 0
-  for at, (strength, a, b) in links {
-    invariant every link in links[..at] { clusters.roots[link.1] == clusters.roots[link.2] }
-
-    while links.get(ahead) is some(link) and link.0 == strength {
-      _ = trees.union(link.1, link.2)
-      ahead += 1
+  links = strongest_first(graph, strengths)
+  var clusters = Clusters.of_lone_nodes(graph.node_count)
+  var neighbors = List.filled(graph.node_count, List<u32>())
+  ties = links.chunks_by(link => link.strength)
+  for at, tied in ties {
+    invariant every done in ties[..at] {
+      every link in done { clusters.roots[link.a] == clusters.roots[link.b] }
     }
 
-    lowest = trees.find(a)
-    clusters.merge(lowest, a, 2 * at, strength)
-    clusters.merge(lowest, b, 2 * at + 1, strength)
+    clusters.merge_tied(tied, edit neighbors)
   }
 
   clusters
 }
 
-fn Clusters.merge(edit self, a: Size, b: Size, time: Size, strength: F64) {
-  proved require a < @nodes.size, b < @nodes.size, @is_older_than(time)
+// This is faster, and joins each two nodes just as strongly, but would give larger promises.
+pub fn Clusters.with_ties_in_any_order(graph: Graph, strengths: [F64]) -> Clusters {
+  proved require strengths.size == graph.edges.size
+
+  claim never panics
+  claim terminates
+  claim result.cover(graph)
+
+  links = strongest_first(graph, strengths)
+  var clusters = Clusters.of_lone_nodes(graph.node_count)
+  for at, link in links {
+    invariant every done in links[..at] { clusters.roots[done.a] == clusters.roots[done.b] }
+
+    clusters.merge(link.a, link.b, link.strength)
+  }
+
+  clusters
+}
+
+fn Clusters.of_lone_nodes(count: Size) -> Clusters {
+  Clusters { nodes: List.filled(count, Node {}), roots: proof_only(range_list(0, count)) }
+}
+
+type Link { strength: F64, a: u32, b: u32 }
+
+fn strongest_first(graph: Graph, strengths: [F64]) -> List<Link> {
+  proved require strengths.size == graph.edges.size
+
+  claim every link in result { link.a < graph.node_count and link.b < graph.node_count }
+  claim every edge in graph.edges {
+    any link in result { link.a == edge.a and link.b == edge.b }
+  }
+
+  var links = List.filled_by(graph.edges.size, index => {
+    edge = graph.edges[index]
+    Link { strength: strengths[index], a: u32(edge.a), b: u32(edge.b) }
+  })
+
+  links.sort_by_int(link => descending(link.strength))
+  links
+}
+
+// Merges along links that have the same strength. The largest cluster takes in its neighbors, and
+// then theirs. If they paired off instead, some node would be in the smaller cluster many times,
+// and each time adds to its promise.
+//
+// `neighbors` is room for each root's neighbors, and is empty before and after.
+fn Clusters.merge_tied(edit self, links: [Link], edit neighbors: [List<u32>]) {
+  proved require links.size > 0, neighbors.size == @nodes.size <= max_size
+  proved require every link in links { link.a < @nodes.size and link.b < @nodes.size }
+  proved require every list in neighbors { list.is_empty() }
+
+  claim never panics
+  claim terminates
+  claim every link in links { @roots[link.a] == @roots[link.b] }
+  claim @keeps_together(old self)
+  claim every list in neighbors { list.is_empty() }
+
+  strength = links[0].strength
+  if links is [only] { return @merge(only.a, only.b, strength) }
+
+  var starts = List<u32>()
+  for at, link in links {
+    invariant are_all_listed(neighbors, starts)
+    invariant every done in links[..at] {
+      @roots[done.a] == @roots[done.b] or neighbors[@roots[done.a]].has(u32(@roots[done.b]))
+    }
+
+    (a, b) = (u32(@root(link.a)), u32(@root(link.b)))
+    if a == b { continue }
+    if neighbors[a].is_empty() { starts.push(a) }
+    if neighbors[b].is_empty() { starts.push(b) }
+    neighbors[a].push(b)
+    neighbors[b].push(a)
+  }
+
+  starts.sort_by_int(root => @nodes[root].cluster_size)
+  @merge_outward(starts, edit neighbors, strength)
+}
+
+// Visits these nodes from the last, and each one's neighbors before the next, merging as it goes.
+fn Clusters.merge_outward(
+  edit self,
+  take to_visit: List<u32>,
+  edit neighbors: [List<u32>],
+  strength: F64,
+) {
+  proved require neighbors.size == @nodes.size, are_all_listed(neighbors, to_visit)
+
+  claim never panics
+  claim terminates
+  claim every node, list in old neighbors {
+    every neighbor in list { @roots[neighbor] == @roots[node] }
+  }
+
+  claim @keeps_together(old self)
+  claim every list in neighbors { list.is_empty() }
+
+  while to_visit.pop() is some(visited) {
+    invariant are_all_listed(neighbors, to_visit) and @keeps_together(old self)
+    invariant every node, list in old neighbors {
+      neighbors[node] == list or every neighbor in list { @roots[neighbor] == @roots[node] }
+    }
+
+    decreases (neighbors.count(list => not list.is_empty()), to_visit.size)
+
+    around = replace(edit neighbors[visited], [])
+    spec before = self
+    for at, neighbor in around {
+      invariant @keeps_together(before)
+        and every done in around[..at] { @roots[done] == @roots[visited] }
+
+      @merge(neighbor, visited, strength)
+    }
+
+    to_visit.extend(around)
+  }
+}
+
+// Whether `nodes` has each node that has neighbors, and all of their numbers are in range.
+spec fn are_all_listed(neighbors: [List<u32>], nodes: [u32]) -> Bool {
+  (every node in nodes { node < neighbors.size }) and every node, list in neighbors {
+    (list.is_empty() or any listed in nodes { listed == node })
+      and every neighbor in list { neighbor < neighbors.size }
+  }
+}
+
+fn Clusters.merge(edit self, a: Size, b: Size, strength: F64) {
+  proved require a < @nodes.size, b < @nodes.size
 
   claim never panics
   claim terminates
   claim @roots[a] == @roots[b]
-  claim every x in 0..@nodes.size {
-    every y in 0..@nodes.size {
-      if (old @roots)[x] == (old @roots)[y] { @roots[x] == @roots[y] }
-    }
-  }
-
-  claim @nodes.size == old @nodes.size and @is_older_than(time + 1)
+  claim @keeps_together(old self)
 
   var child = @root(a), parent = @root(b)
   if child == parent { return }
   if @nodes[child].cluster_size > @nodes[parent].cluster_size { swap(edit child, edit parent) }
-  @nodes[child].merge = Merge { parent, time, strength }
   @nodes[parent].cluster_size += @nodes[child].cluster_size
+  @nodes[child].merge = Merge { parent, time: @nodes[parent].cluster_size, strength }
   @roots = proof_only(@roots.map(root => if root == child { parent } else { root }))
 }
 
-spec fn Clusters.is_older_than(self, time: Int) -> Bool {
-  every node in @nodes {
-    if node.merge is some(merge) { merge.time < time }
+spec fn Clusters.keeps_together(self, before: Clusters) -> Bool {
+  @nodes.size == before.nodes.size and every x in 0..@nodes.size {
+    every y in 0..@nodes.size {
+      if before.roots[x] == before.roots[y] { @roots[x] == @roots[y] }
+    }
   }
 }
 

@@ -102,8 +102,7 @@ test "a group is all the edges between two clusters, and no others" (sample: Sam
     groups = ratings_of(graph).map(rating => rating.group)
     indexes = List<Size>.filled_by(groups.size, index => index)
     for meeting in plain_meetings(graph, strengths_of(graph)) {
-      member = meeting.edges.first() else continue
-      expect indexes.filter(index => groups[index] == groups[member]) == meeting.edges
+      expect indexes.filter(index => groups[index] == groups[meeting.edges[0]]) == meeting.edges
     }
   }
 }

@@ -86,37 +86,46 @@ fn plain_limits(graph: Graph, order: [Size], strengths: [F64]) -> List<F64> {
   limits
 }
 
-// Where two clusters met, with the indexes of any edges that run between them.
+// Where two clusters met, with the indexes of all the edges that run between them.
 pub data Meeting { smaller: List<Int>, edges: List<Size> }
 
-// Merges lists of nodes along the strongest edges first. Each end of an edge joins the lowest node
-// that it can reach by edges that are as strong.
+// Merges lists of nodes along the strongest edges first. At each strength, a walk starts from the
+// largest cluster, or the last to be listed of those. Each cluster that it visits takes in all of
+// its neighbors, and it goes on to the one that it saw last.
 pub fn plain_meetings(graph: Graph, strengths: [F64]) -> List<Meeting> {
   indexes = List<Size>.filled_by(graph.edges.size, index => index)
   var clusters = List<List<Int>>.filled_by(graph.node_count, node => [node])
   var meetings = List<Meeting>()
-  for index in indexes.sorted_by(index => -strengths[index]) {
-    edge = graph.edges[index]
-    as_strong = indexes.filter(other => strengths[other] >= strengths[index])
-    lowest = components(graph.node_count, as_strong.map(other => graph.edges[other]))[edge.a]
-    for node in [edge.a, edge.b] {
-      first = clusters[lowest]
-      second = clusters[node]
-      if first == second { continue }
+  for tied in indexes.sorted_by(index => -strengths[index]).chunks_by(index => strengths[index]) {
+    pairs = tied
+      .map(index => (clusters[graph.edges[index].a], clusters[graph.edges[index].b]))
+      .filter(((first, second)) => first != second)
+    listed = Set.of(pairs.flat_map(((first, second)) => [first, second])).keys()
+    var to_visit = listed.sorted_by(cluster => cluster.size), visited = Set<List<Int>>()
+    while to_visit.pop() is some(here) {
+      if not visited.add(here) { continue }
+      for (first, second) in pairs.filter(pair => here == pair.0 or here == pair.1) {
+        there = if first == here { second } else { first }
+        to_visit.push(there)
+        if clusters[here[0]].has(there[0]) { continue }
 
-      edges = indexes.filter(other => {
-        ends = [graph.edges[other].a, graph.edges[other].b]
-        ends.any(end => first.has(end)) and ends.any(end => second.has(end))
-      })
-
-      smaller = if first.size <= second.size { first } else { second }
-      meetings.push(Meeting { smaller, edges })
-      merged = (first + second).sorted()
-      for member in merged { clusters[member] = merged }
+        meetings.push(meeting_of(graph, there, clusters[here[0]]))
+        merged = (there + clusters[here[0]]).sorted()
+        for member in merged { clusters[member] = merged }
+      }
     }
   }
 
   meetings
+}
+
+fn meeting_of(graph: Graph, first: [Int], second: [Int]) -> Meeting {
+  edges = List<Size>.filled_by(graph.edges.size, index => index).filter(index => {
+    ends = [graph.edges[index].a, graph.edges[index].b]
+    ends.any(end => first.has(end)) and ends.any(end => second.has(end))
+  })
+
+  Meeting { smaller: if first.size <= second.size { first } else { second }, edges }
 }
 
 // An edge's share is of the strength that its clusters met with, and a loop's is of the weight at

@@ -67,7 +67,7 @@ fn plan_steps(graph: Graph, order: [Size], strengths: [F64]) -> List<Step> {
       and if step.bundle is some(bundle) { bundle.edge < graph.edges.size }
   }
 
-  clusters = Clusters(graph, strengths)
+  clusters = Clusters.with_ties_in_any_order(graph, strengths)
   var steps = List<Step>(), strongest_later = List.filled(graph.node_count, 0.0)
   for index in reverse order {
     edge = graph.edges[index]
