@@ -189,7 +189,7 @@ test "thin connections stay far closer than by an even coin, and no node is far 
   }
 
   graph = Graph.new(78, edges)
-  draws = List.filled_by(20, seed => draw.seeded(u64(seed), graph, 400).edges)
+  draws = List.filled_by(200, seed => draw.seeded(u64(seed), graph, 400).edges)
   for at in 0..4 {
     side = List.filled_by(starts[at + 1] - starts[at], node => starts[at] + node)
     expect typical_error(graph, draws, side) <= error_by_coin(graph, 400, side) / 3.0
