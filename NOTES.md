@@ -1,10 +1,10 @@
 # Notes
 
 ## Open questions about the spec
-None.
+- **Should rule 10 also cover towns whose roads are nearly as strong as their streets?** A town is "joined more strongly within than to the other towns". That's taken to mean by the package's own strengths, in which a town of 50 places, with an edge of weight 1 between each two, has a little under 25. So 20 roads of weight 1 between two such towns are covered, but from about 22 it depends on how the edges are listed, and 30 usually aren't, though each place has 49 in its town. Telling those apart would take exact minimum cuts, which are much slower.
 
 ## Rules that must always hold
-Rules 1 to 6 and 8 hold of both draws, the ordinary one and the steady one. Pins never override a rule.
+Rules 1 to 6, 8 and 10 hold of both draws, the ordinary one and the steady one. Pins never override a rule.
 1. Nodes that were connected are still connected, whatever the random numbers.
 2. I get no edge that I didn't supply, and none twice.
 3. An edge whose loss would split my graph is always kept, at its original weight.
@@ -14,6 +14,7 @@ Rules 1 to 6 and 8 hold of both draws, the ordinary one and the steady one. Pins
 7. Whatever the random numbers, the steady draw leaves no node further off than I was promised, even by the rounding in the error that I'm shown.
 8. Whatever the random numbers, every result has each edge that I pinned, at its original weight and with a chance of 1.
 9. An empty list of pins gives the same answers as none.
+10. If the edges between two clusters are the only way from one to the other, I get as many of them as their chances add up to, rounded up or down, however the nodes are numbered and the edges are listed. A cluster is a single node, or a set of nodes held together by edges that are all stronger than any edge that leaves it, by the strengths in README.md's "How it works".
 
 ## Other rules that a user would notice
 - The budget is a limit, and it's used in full: the result has exactly that many edges, or all of them if the graph has fewer.
@@ -32,8 +33,8 @@ Rules 1 to 6 and 8 hold of both draws, the ordinary one and the steady one. Pins
 - A chance is a multiple of 2^-32, so a weight that would be 3 may come out as 3.000000001.
 - An edge of weight 0 still connects its ends. Unless it's pinned or in the first forest, it has almost no chance until the edges that weigh something are all certain. An edge that's less than 1e-200 of every cut that it crosses may be treated in the same way.
 - A loop crosses no cut, but it counts toward the budget. Unless it's pinned, its chance goes by its share of the weight at its node.
-- Two clusters keep as many of the edges between them as those edges' chances add up to, rounded up or down.
-- Where two clusters meet, the trial cut goes around the one with fewer nodes.
+- Rule 10 doesn't cover two clusters with any other way between them, as in a ring, even if that way weighs nothing.
+- Where two clusters meet, the trial cut goes around the one with fewer nodes. Where several meet at the same strength, the largest takes in the others one at a time, each by an edge between them.
 - A trial cut that weighs nothing has an error of 0, and a graph with fewer than two nodes has no trial cuts.
 - A refused call takes no random numbers.
 - The steady draw gives each edge exactly the ordinary draw's chance, and all the rules above hold of it too. It differs only in which edges are kept together. Nothing is rescaled afterward, and no draw is thrown away.

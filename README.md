@@ -22,7 +22,7 @@ fn main() {
   Console.print("{thinned.edges.size} of {graph.edges.size} edges")  // 400 of 1226 edges
   Console.print("{thinned.chances[0]}")  // 1, since that edge has no alternative
   Console.print("{cut_weight(thinned.edges, [50])}")  // 0.5, as in the original
-  Console.print("worst error: {thinned.worst_error().to_fixed(2)}")  // worst error: 0.45
+  Console.print("worst error: {thinned.worst_error().to_fixed(2)}")  // worst error: 0.43
 }
 ```
 
@@ -52,6 +52,11 @@ The same graph, pins, budget and seed give the same answers, but only within one
 
 demo/main.stet thins the traffic of three towns, and compares that with dropping edges evenly. Run it with `stet run demo/main.stet`.
 
+### Thin connections
+**If the edges between two clusters are the only way from one to the other, both draws keep as many of them as their chances add up to, rounded up or down.** So if the chances of 30 roads between two towns add up to 8.41, you get 8 or 9 of them. That holds for towns in a row, a star or any other tree, with any pins, and however the nodes are numbered and the edges are listed. It doesn't hold for two towns with any other way between them, as in a ring.
+
+A cluster is a single node, or a set of nodes held together by edges that are all stronger than any edge that leaves it. The strengths are the package's own estimates (see "How it works"). In a town with equal traffic between each two places, they come to a little under half of a place's weight. So towns of 50 places with streets of weight 1 are clusters if 20 roads of weight 1 join them, but usually not if 30 do. Uneven traffic needs a wider margin.
+
 ### From a tolerance to a thinned graph
 ```stet
 import random
@@ -71,18 +76,18 @@ fn main() {
   thinned = thin_steadily(graph, budget, edit rng)
 
   errors = thinned.trial_cuts[..400].map(cut => cut.error.abs())  // The first cuts are the nodes'.
-  Console.print("{thinned.edges.size} of {graph.edges.size} edges")  // 8397 of 79800 edges
+  Console.print("{thinned.edges.size} of {graph.edges.size} edges")  // 6413 of 79800 edges
   Console.print("largest promise: {(promises.max() else 0.0).to_fixed(3)}")  // largest promise: 0.100
-  Console.print("worst place: {(errors.max() else 0.0).to_fixed(3)}")  // worst place: 0.032
+  Console.print("worst place: {(errors.max() else 0.0).to_fixed(3)}")  // worst place: 0.065
 
   // The tolerance doesn't cover larger cuts, so look at all of the trial cuts too.
-  Console.print("worst cut: {thinned.worst_error().to_fixed(3)}")  // worst cut: 0.032
+  Console.print("worst cut: {thinned.worst_error().to_fixed(3)}")  // worst cut: 0.065
 }
 ```
 
 **Only single nodes are promised anything, and only in the steady draw.** A cut around two or more nodes has no limit. A node's weight is the cut around it, so loops don't count. Its promise covers the rounding in its trial cut's `error`, even for weights below 1e-308.
 
-**Near-duplicate nodes can let a poor graph meet the tolerance.** Give the example's edges (0, 1), (2, 3) and so on a weight of 100,000. Each place's weight is then nearly all in one certain edge, so a tolerance of 0.1 takes only 431 edges. No place is over 5% off, but over 20 seeds the worst trial cut is 520% to 840% off. `worst_error()` shows that, and the cure is a larger budget: with 8,000 edges, it's under 5%.
+**Near-duplicate nodes can let a poor graph meet the tolerance.** Give the example's edges (0, 1), (2, 3) and so on a weight of 100,000. Each place's weight is then nearly all in one certain edge, so a tolerance of 0.1 takes only 423 edges. No place is over 7% off, but for each of 20 seeds the worst trial cut is about 730% off. `worst_error()` shows that, and the cure is a larger budget: with 8,000 edges, it's under 5%.
 
 A promise is the worst case, and a typical error is far smaller. It's 0 if each of the node's edges is certain, weighs nothing or is a loop. Otherwise it's the weight of one or a few of the node's kept edges, however nearly certain they are. So if a node has only a few dozen edges, a tolerance of 10% can take nearly all of the graph.
 
@@ -123,15 +128,15 @@ Choose `thin_steadily` if the nodes' weights matter, as when you divide by them,
 | 400 places with equal traffic, thinned to 8,000 edges, over 20 seeds | `thin` | `thin_steadily` |
 |-|-|-|
 | A typical place's error | 8.5% | 1.1% |
-| The worst place's error | 58% | 6% |
-| The largest promise | none | 11% |
-| A typical random half's error | 0.9% | 0.8% |
+| The worst place's error | 60% | 6% |
+| The largest promise | none | 8% |
+| A typical random half's error | 0.9% | 0.9% |
 
 ## How it works
 1. It peels off spanning forests, heaviest edges first, until no edge is left (src/forests.stet). Nearly equal weights count as ties, whatever their unit, so the first forest may not be the very heaviest. With no pins, it's always kept. Pins are always kept too, and at the smallest budget they stand in for as many of its edges as they can, lightest first. Half of the places above that budget, rounded up, make those certain again, heaviest first (src/pins.stet).
 2. An edge of weight w in forest k has a strength of k × w, and any cut between its ends weighs at least half of that, since its ties may be lighter than it is. That overlooks its lighter alternatives, so the heavier edges between two clusters are also judged together, by their total weight (src/strengths.stet). Chaining those strengths gives each edge a share, and no edge is more than twice its share of any cut (src/clusters.stet).
 3. The rest of the budget becomes chances in proportion to those shares, up to 1 (src/chances.stet).
-4. Pivotal sampling picks exactly that many edges with exactly those chances (src/lottery.stet), and each one's weight is divided by its chance.
+4. Pivotal sampling picks exactly that many edges with exactly those chances (src/lottery.stet), and each one's weight is divided by its chance. Clusters merge two at a time, along the strongest edges first, and the edges between each two are drawn among themselves first.
 
 The steady draw differs only in step 4. It stands each node's edges in a few lines, by the weights that they'd have if they were kept (src/lines.stet). Then it rounds the chances one binary digit at a time, with neighbors in a line going opposite ways (src/halving.stet). That leaves each line off by less than its heaviest edge, and a node's promise adds those up. `budget_for` searches the budgets by bisection.
 
@@ -172,7 +177,8 @@ It's also proved that:
 ## What's only tested
 - **That no node is further off than it was promised,** and that the promises are finite and not negative. The argument is at the top of src/lines.stet and src/halving.stet, and the prover hasn't checked it. Small draws go through every possible coin to check each line's count of winners, and a search looks for the worst coins for a node. The promises are also checked at every budget of generated graphs, on weights where rounding is most of the error, and on a million edges.
 - That the steady draw's errors and promises are small, and so the budgets for a tolerance. They're held to limits on six shapes of traffic among 400 places.
-- **That cuts stay close.** The proofs would allow any chances that are above 0, keep a spanning forest and add up to the budget. The forests, shares and chances are compared with slow, plain versions (src/plain.tests), both alone and through `thin`. With up to 100,000 edges, the chances are also compared with exact fractions. In both draws, two clusters have to keep the number of edges between them that they can expect, rounded up or down. On one graph of uneven cliques, the errors are held to limits, and compared with an even coin's. They're also held to limits on several shapes of traffic among 400 places.
+- **That cuts stay close.** The proofs would allow any chances that are above 0, keep a spanning forest and add up to the budget. The forests, shares and chances are compared with slow, plain versions (src/plain.tests), both alone and through `thin`. With up to 100,000 edges, the chances are also compared with exact fractions. On one graph of uneven cliques, the errors are held to limits, and compared with an even coin's. They're also held to limits on several shapes of traffic among 400 places.
+- **That edges which are the only way between two clusters are kept in the number that their chances add up to, rounded.** Both draws are checked on generated towns that are known beforehand, in trees with and without a ring, with shuffled nodes and edges and any pins. They're also checked at each merge that a plain version finds. That such edges are drawn as one group is checked on every cut of small graphs.
 - That an empty list of pins, their order and their repeats change no result.
 - Which of the first forest's edges are certain beside the pins, and that the other edges' chances follow their shares. Those are compared with a plain version. The promises are checked with generated pins at every budget, and the random halves are held to a limit at three tight budgets.
 - That nearly equal weights count as ties. The proofs would allow a strict order. On generated graphs whose weights are within 1% of each other, no node may expect over twice the average number of edges.

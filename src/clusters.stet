@@ -48,9 +48,8 @@ type Merge { parent: Size, time: Size, strength: F64 }
 pub data Rating { share: F64, group: Size }
 
 // Only neighbors are merged, so every cluster is connected. That's why edges that are the only way
-// between two clusters are a group of their own. If the ends of a row were merged first, the middle
-// would join them by one group, and a draw could favor its edges to one end over those to the
-// other.
+// between two clusters are a group of their own, which the draws keep in the right number. If the
+// ends of a row were merged first, the edges from its middle to both of them would be one group.
 pub fn Clusters.new(graph: Graph, strengths: [F64]) -> Clusters {
   proved require strengths.size == graph.edges.size
 
@@ -73,7 +72,8 @@ pub fn Clusters.new(graph: Graph, strengths: [F64]) -> Clusters {
   clusters
 }
 
-// This is faster, and joins each two nodes just as strongly, but would give larger promises.
+// This is faster than `new`, and joins each two nodes just as strongly. But its groups would give
+// larger promises, so it's only for finding strengths.
 pub fn Clusters.with_ties_in_any_order(graph: Graph, strengths: [F64]) -> Clusters {
   proved require strengths.size == graph.edges.size
 
@@ -192,7 +192,7 @@ fn Clusters.merge_outward(
   }
 }
 
-// Whether `nodes` has each node that has neighbors, and all of their numbers are in range.
+// Whether each node with neighbors is among `nodes`, and all of the numbers are those of nodes.
 spec fn are_all_listed(neighbors: [List<u32>], nodes: [u32]) -> Bool {
   (every node in nodes { node < neighbors.size }) and every node, list in neighbors {
     (list.is_empty() or any listed in nodes { listed == node })
@@ -216,6 +216,7 @@ fn Clusters.merge(edit self, a: Size, b: Size, strength: F64) {
   @roots = proof_only(@roots.map(root => if root == child { parent } else { root }))
 }
 
+// Whether any two nodes that were in one tree still are.
 spec fn Clusters.keeps_together(self, before: Clusters) -> Bool {
   @nodes.size == before.nodes.size and every x in 0..@nodes.size {
     every y in 0..@nodes.size {
