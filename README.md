@@ -172,7 +172,7 @@ It's also proved that:
 - **Floats round.** A trial cut's weights are proved to be sums in some order, so their last digits may differ from `cut_weight`'s. No bound on rounding is proved, and a weight below 1e-308 has so few digits that dividing it can be noticeably off.
 - **Stet's libraries are taken at their word,** including one claim about sorting that nothing proves.
 
-`stet add` notes six loops that may not end, since it doesn't use the claims. They're all proved to end. Apart from the checks of its input, the package relies on no check at run time.
+`stet add` notes seven loops that may not end, since it doesn't use the claims. They're all proved to end. Apart from the checks of its input, the package relies on no check at run time.
 
 ## What's only tested
 - **That no node is further off than it was promised,** and that the promises are finite and not negative. The argument is at the top of src/lines.stet and src/halving.stet, and the prover hasn't checked it. Small draws go through every possible coin to check each line's count of winners, and a search looks for the worst coins for a node. The promises are also checked at every budget of generated graphs, on weights where rounding is most of the error, and on a million edges.
