@@ -165,63 +165,6 @@ fn traffic_by_size(size: fn(F64) -> F64) -> List<Edge> {
   traffic((a, b) => size(F64(a)) * size(F64(b)))
 }
 
-// The mean size of the errors on the single-node trial cuts, over seeds 1 to 20.
-fn mean_node_error(graph: Graph, budget: Int = traffic_budget) -> F64 {
-  errors = List.filled_by(20, at => {
-    cuts = thin_with(u64(at + 1), graph, budget).trial_cuts.filter(cut => cut.kind == :node)
-    cuts.sum(cut => cut.error.abs()) / F64(cuts.size)
-  })
-
-  errors.sum() / F64(errors.size)
-}
-
-// The most edges that any node can expect to keep.
-fn most_expected_edges(graph: Graph, budget: Int) -> F64 {
-  var totals = List.filled(graph.node_count, 0.0)
-  for index, chance in thin_with(0, graph, budget).chances {
-    totals[graph.edges[index].a] += chance
-    totals[graph.edges[index].b] += chance
-  }
-
-  totals.max() else 0.0
-}
-
-fn expect_even_thinning(edges: [Edge]) {
-  graph = Graph.new(place_count, edges)
-  expect mean_node_error(graph) <= 0.095
-  expect most_expected_edges(graph, traffic_budget) <= 80.0
-}
-
-test "traffic between places of similar sizes doesn't waste the budget on the largest" {
-  expect_even_thinning(traffic_by_size(place => 1.0 + place / 400.0))
-}
-
-test "similar sizes are thinned as evenly in other units" {
-  edges = traffic_by_size(place => 1.0 + place / 400.0)
-  expect_even_thinning(edges.map(edge => Edge { ..edge, weight: 3.0 * edge.weight }))
-  expect_even_thinning(traffic_by_size(place => 1000.0 + 2.5 * place))
-}
-
-test "sizes that differ by a thousandth are thinned evenly, even on both sides of 1" {
-  middle = each(0.0, 200.0)
-  expect_even_thinning(traffic_by_size(place => 1.0 + (place - middle) / 400_000.0))
-}
-
-test "sizes from 1 to 10 keep a typical place within 7.5%" {
-  edges = traffic_by_size(place => 1.0 + 9.0 * place / 400.0)
-  expect mean_node_error(Graph.new(place_count, edges)) <= 0.075
-}
-
-test "traffic of other shapes keeps a typical place within its limit" {
-  (edges, limit) = each(
-    (traffic((_, _) => 1.0), 0.095),
-    (traffic((a, b) => 1.0 / F64(b - a)), 0.062),
-    (traffic_by_size(place => 1.0 / (1.0 + place)), 0.044),
-  )
-
-  expect mean_node_error(Graph.new(place_count, edges)) <= limit
-}
-
 test "places with few edges keep them all, beside traffic that's much alike" {
   links = [Edge { a: 400, b: 0, weight: 0.001 }]
     + List.filled_by(3, place => Edge { a: 401, b: place, weight: 1.5 })
@@ -232,84 +175,8 @@ test "places with few edges keep them all, beside traffic that's much alike" {
   expect thin_with(1, graph, 401) fails BudgetTooSmall { needed: 402 }
 }
 
-// Ways for a weight to follow its nodes, given their ranks from 0 to 1.
-type Trend = by_both | by_larger | by_smaller | by_one_hub
-
-table rank_of_edge(trend: Trend, a: F64, b: F64) -> F64 {
-  :by_both    | _ | _ => (a + b) / 2.0
-  :by_larger  | _ | _ => max(a, b)
-  :by_smaller | _ | _ => min(a, b)
-  :by_one_hub | _ | _ => if max(a, b) == 1.0 { 1.0 } else { 0.0 }
-}
-
-test "edges within 1% of each other give no node twice its part, whatever their unit" (
-  trend: Trend,
-  seed: u64,
-) {
-  var rng = random.new(seed), ranks = List.filled_by(120, node => F64(node) / 119.0)
-  rng.shuffle(edit ranks)
-  spread = 0.01 * (1e-6).pow(rng.float())
-  unit = (10.0).pow(-315.0 + 600.0 * rng.float())
-  crowd = clique(0, 120).map(edge => {
-    rank = rank_of_edge(trend, ranks[edge.a], ranks[edge.b])
-    Edge { ..edge, weight: unit * (1.0 + spread * rank) }
-  })
-
-  // One heavier edge mustn't divide the others, even if only some of them are over half of it.
-  middle = unit * (1.0 + spread * rng.float())
-  for weight in [0.0, middle * (1.0 + 3.0 * rng.float()), middle * 1.5, middle * 2.0] {
-    graph = Graph.new(120, crowd + [Edge { a: 0, b: 1, weight }])
-    expect most_expected_edges(graph, 1200) <= 2.0 * 20.0
-  }
-}
-
 fn ten_larger_places(size: F64) -> List<Edge> {
   traffic_by_size(place => if place < 10.0 { size } else { 1.0 })
-}
-
-fn expect_no_place_swallows_the_budget(graph: Graph, most_edges: F64) {
-  expect most_expected_edges(graph, traffic_budget) <= most_edges
-  expect mean_node_error(graph) <= 0.095
-}
-
-test "ten places that are half as large again don't swallow the budget" {
-  set_time_limit(120s)
-  graph = Graph.new(place_count, ten_larger_places(1.5))
-  expect_no_place_swallows_the_budget(graph, 150.0)
-  expect mean_node_error(graph, 2000) <= 0.23
-  expect budget_for(graph, 0.1) <= 12_000
-}
-
-test "nor do ten places of other sizes" {
-  set_time_limit(120s)
-  (size, most_edges) = each((1.4, 150.0), (2.0, 150.0), (3.0, 250.0), (5.0, 250.0))
-  expect_no_place_swallows_the_budget(Graph.new(place_count, ten_larger_places(size)), most_edges)
-}
-
-test "edges of the same weight get about the same chance, at a large place or between small ones" {
-  set_time_limit(120s)
-  edges = ten_larger_places(1.5).map(edge => {
-    is_pair = edge.a >= 10 and edge.a % 2 == 0 and edge.b == edge.a + 1
-    if is_pair { Edge { ..edge, weight: 1.5 } } else { edge }
-  })
-
-  graph = Graph.new(place_count, edges)
-  expect_no_place_swallows_the_budget(graph, 150.0)
-
-  var chances = List<F64>()
-  for index, chance in thin_with(0, graph, traffic_budget).chances {
-    if edges[index].weight == 1.5 and chance < 1.0 { chances.push(chance) }
-  }
-
-  expect chances.max() is some(largest) and chances.all(chance => largest <= 2.0 * chance)
-}
-
-test "one unrelated edge doesn't let ten places swallow the budget" {
-  set_time_limit(120s)
-  edges = traffic((a, _) => if a == 398 { 2.0 } else if a < 10 { 1.35 } else { 1.0 })
-  graph = Graph.new(place_count, edges)
-  expect_no_place_swallows_the_budget(graph, 150.0)
-  expect budget_for(graph, 0.1) <= 12_000
 }
 
 test "a lone place whose edges are twice as heavy as all others keeps them" {

@@ -2,7 +2,7 @@
 
 import random { Rng }
 import /src/samples { connects }
-import /thinning { Graph, PinnedGraph, Thinned }
+import /thinning { CutKind, Graph, PinnedGraph, Thinned }
 
 pub type Draw = ordinary | steady
 
@@ -40,6 +40,13 @@ pub fn Job.promised_errors(self, budget: Int) -> List<F64> {
   PinnedGraph(@graph, pins).promised_errors(budget)
 }
 
+pub fn Job.budget_for(self, tolerance: F64) -> Size {
+  pins = @pins else return thinning.budget_for(@graph, tolerance)
+  PinnedGraph(@graph, pins).budget_for(tolerance)
+}
+
+pub fn Job.chances(self, budget: Int) -> List<F64> { @thin(:ordinary, budget, seed: 0).chances }
+
 // Works this out without the package, by adding to the pins each edge that connects something new.
 pub fn Job.least_budget(self) -> Int {
   var kept = Set.of(@pins else []).keys().map(pin => @graph.edges[pin])
@@ -50,9 +57,40 @@ pub fn Job.least_budget(self) -> Int {
   if kept.size == @graph.edges.size { kept.size } else { kept.size + 1 }
 }
 
+// The results for seeds 1 to 20. Each is checked for its size, its chances and its pins, and a
+// steady one for its promises too.
+pub fn Job.checked_draws(self, draw: Draw, budget: Int) -> List<Thinned> {
+  draws = List.filled_by(20, at => @thin(draw, budget, u64(at + 1)))
+  chances = @chances(budget)
+  for thinned in draws {
+    expect thinned.edges.size == budget and thinned.chances == chances
+    @expect_pins_kept(thinned)
+  }
+
+  if draw == :steady {
+    promises = @promised_errors(budget)
+    for thinned in draws { expect_promises_kept(thinned, promises) }
+  }
+
+  draws
+}
+
 pub fn Job.expect_pins_kept(self, thinned: Thinned) {
   for pin in @pins else [] {
     expect thinned.chances[pin] == 1.0
     expect thinned.sources.find(pin) is some(at) and thinned.edges[at] == @graph.edges[pin]
   }
+}
+
+pub fn expect_promises_kept(thinned: Thinned, promises: [F64]) {
+  for node, promise in promises { expect thinned.trial_cuts[node].error.abs() <= promise }
+}
+
+// The mean size of the errors on one kind of trial cut. The tests' titles call that typical.
+pub fn mean_error(draws: [Thinned], kind: CutKind) -> F64 {
+  errors = draws.flat_map(thinned => {
+    thinned.trial_cuts.filter_map(cut => if cut.kind == kind { cut.error.abs() } else { none })
+  })
+
+  errors.sum() / F64(errors.size)
 }
