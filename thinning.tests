@@ -4,7 +4,7 @@ import ./src/plain {
   plain_chances, plain_forest_numbers, plain_meetings, plain_required, plain_shares,
 }
 import ./src/samples {
-  Sample, clique, components, connects, exact_cut, graph_of, lumpy_graph, strengths_of,
+  Sample, clique, components, connects, exact_cut, five_nodes, graph_of, lumpy_graph, strengths_of,
 }
 
 fn thin_with(seed: u64, graph: Graph, budget: Int) -> Thinned {
@@ -175,10 +175,6 @@ test "places with few edges keep them all, beside traffic that's much alike" {
   expect thin_with(1, graph, 401) fails BudgetTooSmall { needed: 402 }
 }
 
-fn ten_larger_places(size: F64) -> List<Edge> {
-  traffic_by_size(place => if place < 10.0 { size } else { 1.0 })
-}
-
 test "a lone place whose edges are twice as heavy as all others keeps them" {
   graph = Graph.new(place_count, traffic((a, _) => if a == 0 { 2.0 } else { 1.0 }))
   expect thin_with(0, graph, traffic_budget).chances[..399].all(chance => chance == 1.0)
@@ -344,10 +340,6 @@ fn expect_promises_kept(thinned: Thinned, promises: [F64]) {
   for node, promise in promises { expect thinned.trial_cuts[node].error.abs() <= promise }
 }
 
-fn largest_promise(graph: Graph, budget: Int) -> F64 {
-  promised_errors(graph, budget).max() else 0.0
-}
-
 // The steady draws for seeds 1 to 20, each checked for its size, its chances and its promises.
 fn steady_draws(graph: Graph, budget: Int) -> List<Thinned> {
   draws = List.filled_by(20, at => Draw.steady.seeded(u64(at + 1), graph, budget))
@@ -364,66 +356,6 @@ fn mean_error(draws: [Thinned], kind: CutKind) -> F64 {
   cuts.sum(cut => cut.error.abs()) / F64(cuts.size)
 }
 
-// The mean size of the errors on the cuts around the places with each remainder.
-fn mean_error_by_remainder(graph: Graph, draws: [Thinned], divisor: Size) -> F64 {
-  errors = List.filled_by(divisor, remainder => {
-    side = List.filled_by(place_count / divisor, at => divisor * at + remainder)
-    whole = cut_weight(graph.edges, side)
-    draws.sum(thinned => (cut_weight(thinned.edges, side) / whole - 1.0).abs())
-  })
-
-  errors.sum() / F64(divisor * draws.size)
-}
-
-test "the steady draw keeps a typical place within 2.5%, and larger cuts close too" {
-  set_time_limit(120s)
-  shape = each(Traffic.equal, :similar_sizes, :sizes_to_ten, :by_distance, :few_large)
-  graph = Graph.new(place_count, shape.edges())
-  draws = steady_draws(graph, traffic_budget)
-  expect mean_error(draws, :node) <= 0.025
-  expect largest_promise(graph, traffic_budget) <= 0.25
-  expect mean_error(draws, :random_half) <= 0.015
-  expect mean_error_by_remainder(graph, draws, 2) <= 0.015
-}
-
-// The largest eigenvalue of the change in the edges' weights, found by repeated multiplication. A
-// cut can only be far off if this is large, even one that no random half resembles.
-fn strongest_pattern(graph: Graph, thinned: Thinned) -> F64 {
-  changes = thinned.edges + graph.edges.map(edge => Edge { ..edge, weight: -edge.weight })
-  var rng = random.new(1), length = 0.0
-  var pattern = List.filled_by(graph.node_count, _ => rng.normal())
-  for _ in 0..50 {
-    var next = List.filled(graph.node_count, 0.0)
-    for edge in changes {
-      next[edge.a] += edge.weight * pattern[edge.b]
-      next[edge.b] += edge.weight * pattern[edge.a]
-    }
-
-    length = next.sum(part => part * part).sqrt()
-    pattern = next.map(part => part / length)
-  }
-
-  length
-}
-
-test "among equal edges, the steady draw leaves no stronger pattern than the ordinary one" {
-  // Each edge outside the first forest has a chance of a half.
-  graph = Graph.new(place_count, Traffic.equal.edges())
-  budget = 399 + (graph.edges.size - 399) / 2
-  seed = u64(each(1, 2))
-  expect strongest_pattern(graph, Draw.steady.seeded(seed, graph, budget))
-    <= 1.1 * strongest_pattern(graph, thin_with(seed, graph, budget))
-}
-
-test "in four towns, the steady draw keeps a typical place within 4%, and a town within 1%" {
-  set_time_limit(120s)
-  graph = Graph.new(place_count, Traffic.four_towns.edges())
-  draws = steady_draws(graph, traffic_budget)
-  expect mean_error(draws, :node) <= 0.04
-  expect largest_promise(graph, traffic_budget) <= 0.3
-  expect mean_error_by_remainder(graph, draws, 4) <= 0.01
-}
-
 test "the steady draw keeps 19 or 20 roads between two towns, where it can expect 19.98" {
   set_time_limit(120s)
   streets = clique(0, 200) + clique(200, 400)
@@ -432,10 +364,6 @@ test "the steady draw keeps 19 or 20 roads between two towns, where it can expec
     expect thinned.chances[streets.size..].sum().round_to(2) == 19.98
     expect thinned.sources.count(index => index >= streets.size) is 19..=20
   }
-}
-
-fn five_nodes() -> Graph {
-  Graph.new(5, clique(0, 5).map(edge => Edge { ..edge, weight: F64(1 + edge.a + edge.b) }))
 }
 
 test "over 20,000 seeds, the steady draw keeps each edge as often as its chance says" {
@@ -453,137 +381,6 @@ test "over 20,000 seeds, the steady draw keeps each edge as often as its chance 
     expect (F64(count) / 20_000.0 - chances[index]).abs() <= 0.02
   }
 }
-
-test "places with few edges, none or only a loop are promised no error, and loops spoil nothing" {
-  set_time_limit(120s)
-  extras = [Edge { a: 400, b: 0, weight: 0.001 }]
-    + List.filled_by(3, place => Edge { a: 401, b: place, weight: 1.5 })
-    + [Edge { a: 403, b: 403, weight: 1.0 }]
-    + List.filled(50, Edge { a: 0, b: 0, weight: 100.0 })
-  graph = Graph.new(404, Traffic.similar_sizes.edges() + extras)
-  expect promised_errors(graph, traffic_budget)[400..] == [0.0, 0.0, 0.0, 0.0]
-  expect largest_promise(graph, traffic_budget) <= 0.25
-  for thinned in steady_draws(graph, traffic_budget) {
-    expect thinned.trial_cuts[400..404].all(cut => cut.error == 0.0)
-  }
-
-  var rng = random.new(1), untouched = random.new(1)
-  expect thin_steadily(graph, 401, edit rng) fails BudgetTooSmall { needed: 402 }
-  expect rng.next() == untouched.next()
-  expect promised_errors(graph, 401) fails BudgetTooSmall { needed: 402 }
-}
-
-fn expect_true_promises(graph: Graph, thinned: Thinned, promises: [F64]) {
-  expect promises.size == graph.node_count
-  expect promises.all(promise => promise >= 0.0 and promise.is_finite())
-  expect_promises_kept(thinned, promises)
-
-  var can_change = List.filled(graph.node_count, false)
-  for index, edge in graph.edges {
-    if thinned.chances[index] < 1.0 and edge.weight > 0.0 and edge.a != edge.b {
-      can_change[edge.a] = true
-      can_change[edge.b] = true
-    }
-  }
-
-  expect promises.map(promise => promise > 0.0) == can_change
-}
-
-test "at every budget, the promises are kept, and are 0 just where nothing can change" (
-  sample: Sample,
-  seed: u64,
-) {
-  for graph in [graph_of(sample), lumpy_graph(seed)] {
-    for budget in least_budget(graph)..=graph.edges.size + 1 {
-      thinned = Draw.steady.seeded(seed, graph, budget)
-      expect_true_promises(graph, thinned, promised_errors(graph, budget))
-    }
-  }
-}
-
-test "a promise covers the rounding of sums, where that's nearly all of the error" (seed: u64) {
-  // Each light edge is lost as it's added to the heavy one, but not once it's scaled up.
-  light = List.filled(200, Edge { a: 0, b: 1, weight: 0.4 * F64.epsilon() })
-  graph = Graph.new(2, [Edge { a: 0, b: 1, weight: 1.0 }] + light)
-  thinned = Draw.steady.seeded(seed, graph, 101)
-  expect thinned.trial_cuts[0].error >= 50.0 * F64.epsilon()
-  expect_promises_kept(thinned, promised_errors(graph, 101))
-}
-
-test "a promise covers weights that have too few digits to be scaled up" (seed: u64) {
-  graph = Graph.new(2, List.filled(201, Edge { a: 0, b: 1, weight: 5e-324 }))
-  thinned = Draw.steady.seeded(seed, graph, 151)
-  expect thinned.trial_cuts[0].error <= -0.2
-  expect_promises_kept(thinned, promised_errors(graph, 151))
-}
-
-fn expect_just_enough(graph: Graph, budget: Int, tolerance: F64) {
-  expect least_budget(graph) <= budget <= graph.edges.size
-  expect largest_promise(graph, budget) <= tolerance
-  expect budget == least_budget(graph) or largest_promise(graph, budget - 1) > tolerance
-}
-
-test "the budget for a tolerance meets it, and one edge fewer doesn't" (
-  sample: Sample,
-  seed: u64,
-  extra: u8,
-) {
-  for graph in [graph_of(sample), lumpy_graph(seed)] {
-    // A promise that equals the tolerance isn't over it.
-    tie = largest_promise(graph, least_budget(graph) + Int(extra) % 40)
-    for tolerance in [0.0, -0.0, 1e-20, 0.1, 0.5, 2.0, tie] {
-      expect_just_enough(graph, budget_for(graph, tolerance), tolerance)
-    }
-
-    expect budget_for(graph, F64.infinity()) == least_budget(graph)
-  }
-}
-
-test "a tolerance of 10% takes at most 20,000 edges of traffic, or 24,000 in four towns" {
-  set_time_limit(120s)
-  shape = each(Traffic.all)
-  graph = Graph.new(place_count, shape.edges())
-  budget = budget_for(graph, 0.1)
-  expect budget <= if shape == :four_towns { 24_000 } else { 20_000 }
-  expect largest_promise(graph, budget) <= 0.1 and largest_promise(graph, budget - 1) > 0.1
-  _ = steady_draws(graph, budget)
-}
-
-test "near-duplicate places meet a tolerance with a poor graph, and a larger budget cures it" {
-  set_time_limit(120s)
-  edges = traffic((a, b) => if a % 2 == 0 and b == a + 1 { 100_000.0 } else { 1.0 })
-  graph = Graph.new(place_count, edges)
-  expect budget_for(graph, 0.1) == 423
-  for thinned in steady_draws(graph, 423) {
-    expect thinned.trial_cuts[..place_count].all(cut => cut.error.abs() <= 0.07)
-    expect 7.3 <= thinned.worst_error() <= 7.4
-  }
-
-  for thinned in steady_draws(graph, 431) {
-    expect thinned.trial_cuts[..place_count].all(cut => cut.error.abs() <= 0.05)
-    expect 5.2 <= thinned.worst_error() <= 8.4
-  }
-
-  expect steady_draws(graph, traffic_budget).all(thinned => thinned.worst_error() < 0.05)
-}
-
-test "no tolerance takes every edge that matters, and an infinite one the smallest budget" {
-  expect budget_for(five_nodes(), 0.0) == 10
-  expect budget_for(five_nodes(), F64.infinity()) == 5
-
-  path = List.filled_by(3, a => Edge { a, b: a + 1, weight: [1.0, 0.0, 5.0][a] })
-  expect budget_for(Graph.new(4, path), 0.0) == 3
-  expect budget_for(Graph.new(3, []), 0.0) == 0
-  expect promised_errors(Graph.new(3, []), 0) == [0.0, 0.0, 0.0]
-  expect budget_for(Graph.new(0, []), 0.0) == 0 and promised_errors(Graph.new(0, []), 0) == []
-}
-
-test "a tolerance that's negative or not a number is refused" {
-  tolerance = each(-0.1, -5e-324, -F64.infinity(), 0.0 / 0.0)
-  expect budget_for(each(five_nodes(), Graph.new(3, [])), tolerance) fails InvalidTolerance {}
-}
-
-expect "{InvalidTolerance {}}" == "a tolerance has to be a number that's 0 or more"
 
 // A hash of both draws, the promises and the budget for a tolerance.
 fn fingerprint(seed: u64, graph: Graph, budget: Int) -> u64 {
@@ -820,7 +617,7 @@ fn least_pinned_budget(graph: Graph, pins: [Int]) -> Int {
   if kept.size == graph.edges.size { kept.size } else { kept.size + 1 }
 }
 
-test "with any pins, the promises are kept, and the order of the pins changes nothing" (
+test "with any pins, their order and their repeats change no result" (
   sample: Sample,
   picks: List<u8>,
   seed: u64,
@@ -831,10 +628,6 @@ test "with any pins, the promises are kept, and the order of the pins changes no
   pinned = PinnedGraph(graph, pins)
   for budget in least_pinned_budget(graph, pins)..=graph.edges.size + 1 {
     thinned = draw.pinned(seed, pinned, budget)
-    if draw == :steady {
-      expect_true_promises(graph, thinned, pinned.promised_errors(budget))
-    }
-
     expect draw.pinned(seed, PinnedGraph(graph, pins.reversed() + pins), budget) == thinned
   }
 }
@@ -871,28 +664,6 @@ test "with any pins, the chances are the plain version's" (
         expect (chances[index] - chance).abs() <= tolerance
       }
     }
-  }
-}
-
-test "with any pins, the budget for a tolerance meets it, and one edge fewer doesn't" (
-  sample: Sample,
-  picks: List<u8>,
-  seed: u64,
-) {
-  for graph in [graph_of(sample), lumpy_graph(seed)] {
-    pins = pins_among(graph, picks)
-    pinned = PinnedGraph(graph, pins)
-    least = least_pinned_budget(graph, pins)
-    for tolerance in [0.0, 0.1, 0.5, 2.0, 20.0] {
-      budget = pinned.budget_for(tolerance)
-      expect least <= budget <= graph.edges.size
-      expect pinned.promised_errors(budget).all(promise => promise <= tolerance)
-      expect budget == least
-        or pinned.promised_errors(budget - 1).any(promise => promise > tolerance)
-    }
-
-    expect pinned.budget_for(F64.infinity()) == least
-    expect pinned.budget_for(-0.1) fails InvalidTolerance {}
   }
 }
 
@@ -999,11 +770,6 @@ test "eight towns keep 8 to 10 roads with every hundredth edge pinned" {
   region = eight_towns()
   pins = List.filled_by(region.graph.edges.size.ceil_div(100), at => 100 * at)
   _ = region.checked_draws(3000, 8, 10, pins)
-}
-
-test "a tolerance of 10% takes at most 9,000 edges of equal traffic, or 7,000 with larger places" {
-  expect budget_for(equal_traffic(), 0.1) <= 9000
-  expect budget_for(Graph.new(place_count, ten_larger_places(1.5)), 0.1) <= 7000
 }
 
 // Two to seven towns, each a neighbor of some earlier one, and at times a ring among them. The

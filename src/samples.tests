@@ -84,6 +84,11 @@ pub fn clique(from: Int, to: Int) -> List<Edge> {
   edges
 }
 
+// Each two of five nodes are joined, with weights from 2 to 8.
+pub fn five_nodes() -> Graph {
+  Graph.new(5, clique(0, 5).map(edge => Edge { ..edge, weight: F64(1 + edge.a + edge.b) }))
+}
+
 // The smallest node that each node is connected to.
 pub fn components(node_count: Size, edges: [Edge]) -> List<Int> {
   var labels = List.filled_by(node_count, node => node)

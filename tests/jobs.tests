@@ -1,8 +1,8 @@
 // The one way that the tests call the package, with or without pins.
 
 import random { Rng }
-import /src/samples { connects }
-import /thinning { CutKind, Graph, PinnedGraph, Thinned }
+import /src/samples { components }
+import /thinning { CutKind, Edge, Graph, PinnedGraph, Thinned }
 
 pub type Draw = ordinary | steady
 
@@ -40,6 +40,8 @@ pub fn Job.promised_errors(self, budget: Int) -> List<F64> {
   PinnedGraph(@graph, pins).promised_errors(budget)
 }
 
+pub fn Job.largest_promise(self, budget: Int) -> F64 { @promised_errors(budget).max() else 0.0 }
+
 pub fn Job.budget_for(self, tolerance: F64) -> Size {
   pins = @pins else return thinning.budget_for(@graph, tolerance)
   PinnedGraph(@graph, pins).budget_for(tolerance)
@@ -47,14 +49,15 @@ pub fn Job.budget_for(self, tolerance: F64) -> Size {
 
 pub fn Job.chances(self, budget: Int) -> List<F64> { @thin(:ordinary, budget, seed: 0).chances }
 
-// Works this out without the package, by adding to the pins each edge that connects something new.
+// Works this out without the package, by counting the pieces that the pins alone would leave.
 pub fn Job.least_budget(self) -> Int {
-  var kept = Set.of(@pins else []).keys().map(pin => @graph.edges[pin])
-  for edge in @graph.edges {
-    if not connects(@graph.node_count, kept, edge) { kept.push(edge) }
-  }
+  pinned = Set.of(@pins else []).keys().map(pin => @graph.edges[pin])
+  kept = pinned.size + @component_count(pinned) - @component_count(@graph.edges)
+  if kept == @graph.edges.size { kept } else { kept + 1 }
+}
 
-  if kept.size == @graph.edges.size { kept.size } else { kept.size + 1 }
+fn Job.component_count(self, edges: [Edge]) -> Size {
+  Set.of(components(@graph.node_count, edges)).size
 }
 
 // The results for seeds 1 to 20. Each is checked for its size, its chances and its pins, and a
