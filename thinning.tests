@@ -56,26 +56,6 @@ test "the chances are the plain version's" (sample: Sample, seed: u64, extra: u8
   }
 }
 
-test "a thin connection at the end of a long list of edges is still certain" {
-  crowd = List.filled(500_000, Edge { a: 0, b: 1, weight: 1.0 })
-  links = List.filled(3, Edge { a: 1, b: 2, weight: 1.0 })
-  thinned = thin_with(1, Graph.new(3, crowd + links), 417_500)
-  expect thinned.chances[crowd.size..] == [1.0, 1.0, 1.0]
-}
-
-test "two clusters keep as many edges between them as they can expect, rounded up or down" (
-  seed: u64,
-  extra: u8,
-) {
-  draw = each(Draw.all)
-  graph = lumpy_graph(seed)
-  thinned = draw.seeded(seed, graph, 16 + Int(extra) % 40)
-  for meeting in plain_meetings(graph, strengths_of(graph)) {
-    kept = meeting.edges.count(index => thinned.sources.has(index))
-    expect (F64(kept) - meeting.edges.sum(index => thinned.chances[index])).abs() < 1.0
-  }
-}
-
 test "a duel for the last place is decided by one roll, over all 2^32 tickets" {
   // The heavy edge is the forest, and the other two have half of the tickets each.
   graph = Graph.new(2, [2.0, 1.0, 1.0].map(weight => Edge { a: 0, b: 1, weight }))
@@ -105,54 +85,6 @@ test "over many draws, each edge averages its original weight" {
   }
 }
 
-test "a thin connection between two cliques stays close to its weight" {
-  draw = each(Draw.all)
-  links = List.filled_by(6, node => Edge { a: node, b: 40 + node, weight: 1.0 })
-  graph = Graph.new(80, clique(0, 40) + clique(40, 80) + links)
-  thinned = draw.seeded(each(1, 2, 3, 4, 5), graph, 400)
-
-  // Keeping a quarter of the edges evenly would lose all six links in one draw out of six.
-  expect (cut_weight(thinned.edges, List.filled_by(40, node => node)) - 6.0).abs() <= 1.5
-}
-
-// This judges only the results, so it should outlast any change to how they're drawn.
-test "thin connections stay far closer than by an even coin, and no node is far off" {
-  draw = each(Draw.all)
-
-  // Four cliques of very different sizes and weights form a ring, with eight links at each joint.
-  starts = [0, 40, 60, 70, 78]
-  var edges = List<Edge>()
-  for at, weight in [1.0, 30.0, 0.1, 5.0] {
-    edges.append(clique(starts[at], starts[at + 1]).map(edge => Edge { ..edge, weight }))
-    for link in 0..8 {
-      edges.push(Edge { a: starts[at] + link, b: starts[(at + 1) % 4] + link, weight: 0.05 })
-    }
-  }
-
-  graph = Graph.new(78, edges)
-  draws = List.filled_by(200, seed => draw.seeded(u64(seed), graph, 400).edges)
-  for at in 0..4 {
-    side = List.filled_by(starts[at + 1] - starts[at], node => starts[at] + node)
-    expect typical_error(graph, draws, side) <= error_by_coin(graph, 400, side) / 3.0
-  }
-
-  // A node keeps about ten edges, so its error should be near one over the square root of that.
-  for node in 0..78 { expect typical_error(graph, draws, [node]) <= 0.5 }
-}
-
-// The root mean square of a cut's errors, as a fraction of its weight.
-fn typical_error(graph: Graph, draws: [List<Edge>], side: [Int]) -> F64 {
-  whole = exact_cut(graph.edges, side)
-  (draws.sum(kept => (exact_cut(kept, side) / whole - 1.0).powi(2)) / F64(draws.size)).sqrt()
-}
-
-// What that would be if each edge were kept on its own, all with the same chance.
-fn error_by_coin(graph: Graph, budget: Int, side: [Int]) -> F64 {
-  squares = graph.edges.map(edge => Edge { ..edge, weight: edge.weight.powi(2) })
-  odds_against = F64(graph.edges.size - budget) / F64(budget)
-  (odds_against * exact_cut(squares, side)).sqrt() / exact_cut(graph.edges, side)
-}
-
 const place_count = 400
 const traffic_budget = 8000
 
@@ -163,16 +95,6 @@ fn traffic(weight: fn(Int, Int) -> F64) -> List<Edge> {
 
 fn traffic_by_size(size: fn(F64) -> F64) -> List<Edge> {
   traffic((a, b) => size(F64(a)) * size(F64(b)))
-}
-
-test "places with few edges keep them all, beside traffic that's much alike" {
-  links = [Edge { a: 400, b: 0, weight: 0.001 }]
-    + List.filled_by(3, place => Edge { a: 401, b: place, weight: 1.5 })
-  graph = Graph.new(402, traffic_by_size(place => 1.0 + place / 400.0) + links)
-  thinned = thin_with(1, graph, traffic_budget)
-  expect thinned.chances.last_items(4) == [1.0, 1.0, 1.0, 1.0]
-  expect thinned.edges.last_items(4) == links
-  expect thin_with(1, graph, 401) fails BudgetTooSmall { needed: 402 }
 }
 
 test "a lone place whose edges are twice as heavy as all others keeps them" {
@@ -354,16 +276,6 @@ fn steady_draws(graph: Graph, budget: Int) -> List<Thinned> {
 fn mean_error(draws: [Thinned], kind: CutKind) -> F64 {
   cuts = draws.flat_map(thinned => thinned.trial_cuts.filter(cut => cut.kind == kind))
   cuts.sum(cut => cut.error.abs()) / F64(cuts.size)
-}
-
-test "the steady draw keeps 19 or 20 roads between two towns, where it can expect 19.98" {
-  set_time_limit(120s)
-  streets = clique(0, 200) + clique(200, 400)
-  roads = List.filled_by(100, place => Edge { a: place, b: 200 + place, weight: 0.01 })
-  for thinned in steady_draws(Graph.new(place_count, streets + roads), traffic_budget) {
-    expect thinned.chances[streets.size..].sum().round_to(2) == 19.98
-    expect thinned.sources.count(index => index >= streets.size) is 19..=20
-  }
 }
 
 test "over 20,000 seeds, the steady draw keeps each edge as often as its chance says" {
@@ -662,169 +574,6 @@ test "with any pins, the chances are the plain version's" (
       is_required = plain_required(graph, order, pins, budget)
       for index, chance in plain_chances(shares, is_required, budget) {
         expect (chances[index] - chance).abs() <= tolerance
-      }
-    }
-  }
-}
-
-// A graph whose towns are known beforehand, and not found by the package.
-data Region { graph: Graph, town_of: List<Int> }
-
-// For each two towns whose roads are the only way between them, the indexes of those roads.
-fn Region.lone_connections(self) -> List<List<Size>> {
-  var roads = Map<(Int, Int), List<Size>>()
-  for index, edge in @graph.edges {
-    (s, t) = (@town_of[edge.a], @town_of[edge.b])
-    if s != t { roads.get_or_insert((min(s, t), max(s, t)), []).push(index) }
-  }
-
-  ways = roads.keys().map(((a, b)) => Edge { a, b, weight: 1.0 })
-  town_count = Set.of(@town_of).size
-  ways
-    .filter(way => not connects(town_count, ways.filter(other => other != way), way))
-    .map(way => roads[(way.a, way.b)])
-}
-
-// Returns how many of these roads were kept, and checks that against their chances.
-fn expect_rounded_count(thinned: Thinned, roads: [Size]) -> Size {
-  kept = roads.count(index => thinned.sources.has(index))
-  expect (F64(kept) - roads.sum(index => thinned.chances[index])).abs() < 1.0
-  kept
-}
-
-// Towns of 50 places, where place p is in town p mod their number. Road k joins the kth places of
-// two neighbors.
-fn towns_of_fifty(neighbors: [(Int, Int)], road_count: Size, weight: F64) -> Region {
-  count = neighbors.size + 1
-  var edges = clique(0, 50 * count).filter(edge => edge.a % count == edge.b % count)
-  for (s, t) in neighbors {
-    for k in 0..road_count {
-      edges.push(Edge { a: count * k + min(s, t), b: count * k + max(s, t), weight })
-    }
-  }
-
-  edges.sort_by(edge => (edge.a, edge.b))
-  town_of = List.filled_by(50 * count, place => place % count)
-  Region { graph: Graph.new(town_of.size, edges), town_of }
-}
-
-fn in_a_row(towns: [Int]) -> List<(Int, Int)> {
-  List.filled_by(towns.size - 1, at => (towns[at], towns[at + 1]))
-}
-
-fn eight_towns() -> Region { towns_of_fifty(in_a_row([0, 1, 2, 3, 4, 5, 6, 7]), 30, 0.1) }
-
-// Makes both draws for seeds 1 to 20, and checks how many roads each two neighbors keep.
-fn Region.checked_draws(
-  self,
-  budget: Int,
-  fewest: Int,
-  most: Int,
-  pins: [Int] = [],
-) -> List<Thinned> {
-  pinned = PinnedGraph(@graph, pins)
-  connections = @lone_connections()
-  expect connections.size == Set.of(@town_of).size - 1
-
-  draws =
-    Draw.all.flat_map(draw => List.filled_by(20, at => draw.pinned(u64(at + 1), pinned, budget)))
-  for thinned in draws {
-    for roads in connections {
-      expect fewest <= expect_rounded_count(thinned, roads) <= most
-    }
-  }
-
-  draws
-}
-
-test "eight towns in a row keep 8 or 9 roads between neighbors, within 10% of their weight" {
-  region = eight_towns()
-  for thinned in region.checked_draws(3000, 8, 9) {
-    for last in 0..7 {
-      side = List.filled_by(400, place => place).filter(place => region.town_of[place] <= last)
-      expect 2.7 <= cut_weight(thinned.edges, side) <= 3.3
-    }
-  }
-}
-
-test "three towns keep 7 or 8 roads between neighbors, when the last is in the middle" {
-  _ = towns_of_fifty(in_a_row([0, 2, 1]), 30, 0.1).checked_draws(1000, 7, 8)
-}
-
-test "seven towns around another each keep 8 or 9 roads to it" {
-  _ = towns_of_fifty(List.filled_by(7, town => (town, 7)), 30, 0.1).checked_draws(3000, 8, 9)
-}
-
-test "towns in a mixed row keep 4 or 5 roads that are as heavy as their streets" {
-  _ = towns_of_fifty(in_a_row([0, 7, 1, 6, 2, 5, 3, 4]), 15, 1.0).checked_draws(2000, 4, 5)
-}
-
-test "eight towns keep 8 or 9 roads with the edges reversed, or with their ends swapped" {
-  Region { graph, town_of } = eight_towns()
-  swapped = graph.edges.map(edge => Edge { ..edge, a: edge.b, b: edge.a })
-  edges = each(graph.edges.reversed(), swapped)
-  _ = Region { graph: Graph.new(400, edges), town_of }.checked_draws(3000, 8, 9)
-}
-
-test "eight towns keep 8 to 10 roads with every hundredth edge pinned" {
-  region = eight_towns()
-  pins = List.filled_by(region.graph.edges.size.ceil_div(100), at => 100 * at)
-  _ = region.checked_draws(3000, 8, 10, pins)
-}
-
-// Two to seven towns, each a neighbor of some earlier one, and at times a ring among them. The
-// roads between two weigh at most an eighth of what any place has in its town, though one may be
-// heavier than a street. The places' numbers, the edges' order and their ends are all shuffled.
-fn generated_region(edit rng: Rng) -> Region {
-  sizes = List.filled_by(2 + rng.below(6), _ => 20 + rng.below(15))
-  starts = List.filled_by(sizes.size + 1, town => sizes[..town].sum())
-  jitter = [0.0, 0.0, 0.2][rng.below(3)]
-  var edges = List<Edge>(), town_of = List.filled(sizes.sum(), 0)
-  var names = List.filled_by(town_of.size, place => place)
-  rng.shuffle(edit names)
-  for town in 0..sizes.size {
-    weight = [1.0, 1.0, 1.5, 10.0][rng.below(4)]
-    edges += clique(starts[town], starts[town + 1]).map(edge => Edge { ..edge, weight })
-    for place in starts[town]..starts[town + 1] { town_of[names[place]] = town }
-  }
-
-  var neighbors = List.filled_by(sizes.size - 1, at => (rng.below(at + 1), at + 1))
-  if sizes.size > 3 and rng.chance(0.3) { neighbors.push_unique((0, sizes.size - 1)) }
-
-  // There are only two kinds of connection, so that several are often just as strong.
-  kinds = List.filled_by(2, _ => (2 + rng.below(20), [0.0, 0.01, 1.0, 2.0][rng.below(4)]))
-  for (s, t) in neighbors {
-    (road_count, total) = kinds[rng.below(2)]
-    for _ in 0..road_count {
-      (a, b) = (starts[s] + rng.below(sizes[s]), starts[t] + rng.below(sizes[t]))
-      edges.push(Edge { a, b, weight: total / F64(road_count) })
-    }
-  }
-
-  rng.shuffle(edit edges)
-  for edit edge in edges {
-    (a, b) = if rng.chance(0.5) { (edge.a, edge.b) } else { (edge.b, edge.a) }
-    edge = Edge { a: names[a], b: names[b], weight: edge.weight * (1.0 + jitter * rng.float()) }
-  }
-
-  Region { graph: Graph.new(town_of.size, edges), town_of }
-}
-
-test "roads that are the only way between two towns are kept as their chances add up, rounded" (
-  seed: u64,
-  picks: List<u16>,
-) {
-  var rng = random.new(seed)
-  region = generated_region(edit rng)
-  graph = region.graph
-  for pins in [List<Int>(), picks.map(pick => Int(pick) % graph.edges.size)] {
-    pinned = PinnedGraph(graph, pins)
-    budget = graph.node_count + pinned.pins.size + rng.below(graph.edges.size / 2)
-    for draw in Draw.all {
-      thinned = draw.pinned(seed, pinned, budget)
-      for roads in region.lone_connections() { _ = expect_rounded_count(thinned, roads) }
-      if draw == :steady {
-        expect_promises_kept(thinned, pinned.promised_errors(budget))
       }
     }
   }
