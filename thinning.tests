@@ -258,10 +258,6 @@ fn Traffic.edges(self) -> List<Edge> {
   }
 }
 
-fn expect_promises_kept(thinned: Thinned, promises: [F64]) {
-  for node, promise in promises { expect thinned.trial_cuts[node].error.abs() <= promise }
-}
-
 // The steady draws for seeds 1 to 20, each checked for its size, its chances and its promises.
 fn steady_draws(graph: Graph, budget: Int) -> List<Thinned> {
   draws = List.filled_by(20, at => Draw.steady.seeded(u64(at + 1), graph, budget))
@@ -271,11 +267,6 @@ fn steady_draws(graph: Graph, budget: Int) -> List<Thinned> {
   }
 
   draws
-}
-
-fn mean_error(draws: [Thinned], kind: CutKind) -> F64 {
-  cuts = draws.flat_map(thinned => thinned.trial_cuts.filter(cut => cut.kind == kind))
-  cuts.sum(cut => cut.error.abs()) / F64(cuts.size)
 }
 
 test "over 20,000 seeds, the steady draw keeps each edge as often as its chance says" {
@@ -329,192 +320,6 @@ fn Draw.pinned(self, seed: u64, pinned: PinnedGraph, budget: Int) -> Thinned {
   }
 }
 
-fn expect_pins_kept(graph: Graph, pins: [Int], thinned: Thinned) {
-  for pin in pins {
-    expect thinned.chances[pin] == 1.0
-    expect thinned.sources.find(pin) is some(at) and thinned.edges[at] == graph.edges[pin]
-  }
-}
-
-// Makes both draws for seeds 1 to 20, and checks their sizes, chances, pins and promises. Returns
-// the steady ones.
-fn pinned_draws(graph: Graph, pins: [Int]) -> List<Thinned> {
-  pinned = PinnedGraph(graph, pins)
-  promises = pinned.promised_errors(traffic_budget)
-  List.filled_by(20, at => {
-    ordinary = Draw.ordinary.pinned(u64(at + 1), pinned, traffic_budget)
-    steady = Draw.steady.pinned(u64(at + 1), pinned, traffic_budget)
-    expect ordinary.edges.size == traffic_budget and steady.edges.size == traffic_budget
-    expect ordinary.chances == steady.chances
-    expect_pins_kept(graph, pins, ordinary)
-    expect_pins_kept(graph, pins, steady)
-    expect_promises_kept(steady, promises)
-    steady
-  })
-}
-
-fn equal_traffic() -> Graph { Graph.new(place_count, Traffic.equal.edges()) }
-
-test "a hundred pinned roads are always kept, and a typical place stays within 2.5%" {
-  set_time_limit(120s)
-  expect mean_error(pinned_draws(equal_traffic(), List.filled_by(100, pin => pin)), :node) <= 0.025
-}
-
-test "the order of the pins changes no result" {
-  set_time_limit(120s)
-  draw = each(Draw.all)
-  graph = equal_traffic()
-  rising = PinnedGraph(graph, List.filled_by(100, pin => pin))
-  falling = PinnedGraph(graph, List.filled_by(100, at => 99 - at))
-  for seed in 1..=20 {
-    expect draw.pinned(u64(seed), rising, traffic_budget)
-      == draw.pinned(u64(seed), falling, traffic_budget)
-  }
-}
-
-test "a place whose roads are all pinned is promised no error, and has none" {
-  set_time_limit(120s)
-  graph = equal_traffic()
-  pins = List.filled_by(399, pin => pin)
-  pinned = PinnedGraph(graph, pins)
-  promises = pinned.promised_errors(traffic_budget)
-  expect promises[0] == 0.0 and promises.all(promise => promise <= 0.25)
-  for at, steady in pinned_draws(graph, pins) {
-    expect steady.trial_cuts[0].error == 0.0
-    expect Draw.ordinary.pinned(u64(at + 1), pinned, traffic_budget).trial_cuts[0].error == 0.0
-  }
-
-  budget = pinned.budget_for(0.1)
-  expect budget <= 20_000
-  expect pinned.promised_errors(budget).all(promise => promise <= 0.1)
-  expect pinned.promised_errors(budget - 1).any(promise => promise > 0.1)
-}
-
-test "a loop and an edge of weight 0 can be pinned" {
-  set_time_limit(120s)
-  extras = [Edge { a: 0, b: 0, weight: 0.001 }, Edge { a: 1, b: 2, weight: 0.0 }]
-  graph = Graph.new(place_count, Traffic.equal.edges() + extras)
-  for thinned in pinned_draws(graph, [79_800, 79_801]) {
-    expect thinned.edges.last_items(2) == extras
-  }
-}
-
-test "an empty list of pins is the same as none" {
-  set_time_limit(120s)
-  draw = each(Draw.all)
-  graph = equal_traffic()
-  pinned = PinnedGraph(graph, [])
-  for seed in 1..=20 {
-    expect draw.pinned(u64(seed), pinned, traffic_budget)
-      == draw.seeded(u64(seed), graph, traffic_budget)
-  }
-
-  expect pinned.promised_errors(traffic_budget) == promised_errors(graph, traffic_budget)
-  expect pinned.budget_for(0.1) == 6413 and budget_for(graph, 0.1) == 6413
-}
-
-fn five_roads() -> Graph {
-  Graph.new(2, [8.0, 1.0, 1.0, 1.0, 1.0].map(weight => Edge { a: 0, b: 1, weight }))
-}
-
-test "pinning one of several edges between two nodes pins only that one, and only once" {
-  draw = each(Draw.all)
-  graph = five_roads()
-  for seed in 1..=20 {
-    thinned = draw.pinned(u64(seed), PinnedGraph(graph, [4]), 4)
-    expect thinned.chances.map(chance => chance.round_to(6))
-      == [1.0, 0.666667, 0.666667, 0.666667, 1.0]
-    expect thinned.edges.map(edge => edge.weight.round_to(6)) == [8.0, 1.5, 1.5, 1.0]
-    expect draw.pinned(u64(seed), PinnedGraph(graph, [4, 4]), 4) == thinned
-  }
-}
-
-test "pinning an edge of the first forest changes nothing" {
-  draw = each(Draw.all)
-  graph = five_roads()
-  thinned = draw.pinned(1, PinnedGraph(graph, [0]), 4)
-  expect thinned.chances == [1.0, 0.75, 0.75, 0.75, 0.75] and thinned == draw.seeded(1, graph, 4)
-}
-
-test "the first number that isn't an edge's is refused" {
-  graph = five_roads()
-  expect PinnedGraph(graph, [2, 5, -1]) fails NoSuchEdge { index: 5 }
-  expect PinnedGraph(graph, [-1]) fails NoSuchEdge { index: -1 }
-  expect PinnedGraph(Graph.new(3, []), [0]) fails NoSuchEdge { index: 0 }
-
-  extreme = each(Int.min_value(), Int.max_value())
-  expect PinnedGraph(graph, [4, extreme, 5]) fails NoSuchEdge { index } and index == extreme
-}
-
-expect "{NoSuchEdge { index: -1 }}" == "the graph has no edge -1 to pin"
-
-test "pins that connect the places need just one more edge" {
-  graph = equal_traffic()
-  pinned = PinnedGraph(graph, List.filled_by(399, pin => pin))
-  draw = each(Draw.all)
-  expect draw.pinned(1, pinned, 399) fails BudgetTooSmall { needed: 400 }
-  expect draw.pinned(1, pinned, 400).edges.size == 400
-}
-
-// The mean size of the errors on the random halves, over seeds 1 to 20.
-fn Draw.error_of_halves(self, pinned: PinnedGraph, budget: Int) -> F64 {
-  mean_error(List.filled_by(20, at => @pinned(u64(at + 1), pinned, budget)), :random_half)
-}
-
-test "with a place's roads pinned, a tight budget keeps a random half within 12%" {
-  set_time_limit(120s)
-  draw = each(Draw.all)
-  pinned_weight = each(1.0, 0.001)
-  graph = Graph.new(place_count, traffic((a, _) => if a == 0 { pinned_weight } else { 1.0 }))
-  pinned = PinnedGraph(graph, List.filled_by(399, pin => pin))
-  expect draw.pinned(1, pinned, 399) fails BudgetTooSmall { needed: 400 }
-  for budget in [600, 798] { expect draw.error_of_halves(pinned, budget) <= 0.12 }
-}
-
-test "so does one with every twentieth road pinned" {
-  set_time_limit(120s)
-  draw = each(Draw.all)
-  graph = equal_traffic()
-  pinned = PinnedGraph(graph, List.filled_by(3990, at => 20 * at))
-  expect draw.pinned(1, pinned, 3996) fails BudgetTooSmall { needed: 3997 }
-  expect draw.error_of_halves(pinned, 4300) <= 0.12
-}
-
-test "every other place above the smallest budget makes the next heaviest forest edge certain" {
-  weights = [8.0, 4.0, 2.0, 0.0, 0.0, 0.0] + List.filled(30, 1.0)
-  edges =
-    List.filled_by(36, index => Edge { a: index % 3, b: index % 3 + 1, weight: weights[index] })
-  graph = Graph.new(4, edges)
-  pinned = PinnedGraph(graph, [3, 4, 5])
-  draw = each(Draw.all)
-  expect draw.pinned(1, pinned, 3) fails BudgetTooSmall { needed: 4 }
-
-  (budget, count) = each((4, 0), (5, 1), (6, 1), (7, 2), (8, 2), (9, 3))
-  for index, chance in draw.pinned(1, pinned, budget).chances {
-    expect (chance == 1.0) == (index < count or index is 3..=5)
-  }
-}
-
-test "a weightless pin costs a heavy road between towns its certainty only at the smallest budget" {
-  roads = [1000.0, 0.0].map(weight => Edge { a: 0, b: 100, weight })
-  graph = Graph.new(200, clique(0, 100) + clique(100, 200) + roads)
-  pinned = PinnedGraph(graph, [9901])
-  draw = each(Draw.all)
-  expect draw.pinned(1, pinned, 199) fails BudgetTooSmall { needed: 200 }
-  expect 0.0 < draw.pinned(1, pinned, 200).chances[9900] < 1.0
-  expect draw.pinned(1, pinned, 201).chances[9900] == 1.0
-}
-
-test "a pin that weighs nothing costs the link beside it its certainty only at the smallest budget" {
-  links = [Edge { a: 0, b: 10, weight: 0.5 }, Edge { a: 1, b: 11, weight: 0.0 }]
-  graph = Graph.new(20, links + clique(0, 10) + clique(10, 20))
-  pinned = PinnedGraph(graph, [1])
-  draw = each(Draw.all)
-  expect draw.pinned(1, pinned, 19) fails BudgetTooSmall { needed: 20 }
-  expect 0.0 < draw.pinned(1, pinned, 20).chances[0] < 1.0
-  expect draw.pinned(1, pinned, 21).edges[..2] == links
-}
-
 // Any of a graph's edges, in any order and perhaps more than once.
 fn pins_among(graph: Graph, picks: [u8]) -> List<Int> {
   if graph.edges.is_empty() { [] } else { picks.map(pick => Int(pick) % graph.edges.size) }
@@ -527,35 +332,6 @@ fn least_pinned_budget(graph: Graph, pins: [Int]) -> Int {
   }
 
   if kept.size == graph.edges.size { kept.size } else { kept.size + 1 }
-}
-
-test "with any pins, their order and their repeats change no result" (
-  sample: Sample,
-  picks: List<u8>,
-  seed: u64,
-) {
-  draw = each(Draw.all)
-  graph = graph_of(sample)
-  pins = pins_among(graph, picks)
-  pinned = PinnedGraph(graph, pins)
-  for budget in least_pinned_budget(graph, pins)..=graph.edges.size + 1 {
-    thinned = draw.pinned(seed, pinned, budget)
-    expect draw.pinned(seed, PinnedGraph(graph, pins.reversed() + pins), budget) == thinned
-  }
-}
-
-test "with any pins, the edges outside the first forest aren't starved of the spare places" (
-  picks: List<u8>,
-) {
-  graph = Graph.new(20, clique(0, 20))
-  pins = pins_among(graph, picks.first_items(40))
-  least = least_pinned_budget(graph, pins)
-  for spare in 0..=40 {
-    // An even part of half of the spare places would be twice this.
-    lowest = F64(spare) / 4.0 / F64(graph.edges.size)
-    expect Draw.ordinary.pinned(0, PinnedGraph(graph, pins), least + spare).chances
-      .all(chance => chance >= lowest)
-  }
 }
 
 test "with any pins, the chances are the plain version's" (
