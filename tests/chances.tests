@@ -5,7 +5,7 @@ import /src/forests { first_forest, heaviest_first }
 import /src/plain { plain_chances, plain_required, plain_shares }
 import /src/samples { Sample, clique, graph_of, lumpy_graph }
 import /thinning { Edge, Graph }
-import ./jobs { Job, without_and_with_pins }
+import ./jobs { Draw, Job, without_and_with_pins }
 import ./traffic { traffic_budget, traffic_by_pair }
 
 test "the chances are the plain version's" (sample: Sample, picks: List<u8>, seed: u64, extra: u8) {
@@ -33,6 +33,20 @@ test "the steady draw has the ordinary one's chances" (sample: Sample, seed: u64
     budget = job.least_budget() + Int(extra) % 40
     expect job.thin(:steady, budget, seed).chances == job.chances(budget)
   }
+}
+
+test "multiplying every weight by 1,024 changes no chance, and no choice of edges" {
+  draw = each(Draw.all)
+  edges = clique(0, 100).map(edge => Edge { ..edge, weight: 1.0 / F64(edge.b - edge.a) })
+  scaled = Job(Graph.new(100, times_1024(edges))).checked_draws(draw, 1000)
+  for at, thinned in Job(Graph.new(100, edges)).checked_draws(draw, 1000) {
+    expect scaled[at].sources == thinned.sources and scaled[at].chances == thinned.chances
+    expect scaled[at].edges == times_1024(thinned.edges)
+  }
+}
+
+fn times_1024(edges: [Edge]) -> List<Edge> {
+  edges.map(edge => Edge { ..edge, weight: 1024.0 * edge.weight })
 }
 
 test "an edge that's twice as heavy as its rivals is certain, however small they are" {

@@ -2,7 +2,7 @@
 
 import random { Rng }
 import /src/samples { components }
-import /thinning { CutKind, Edge, Graph, PinnedGraph, Thinned }
+import /thinning { BudgetTooSmall, CutKind, Edge, Graph, PinnedGraph, Thinned }
 
 pub type Draw = ordinary | steady
 
@@ -78,6 +78,12 @@ pub fn Job.checked_draws(self, draw: Draw, budget: Int) -> List<Thinned> {
   draws
 }
 
+// Checks that one edge fewer than `least` is refused, and returns the checked draws at `least`.
+pub fn Job.draws_at_least_budget(self, draw: Draw, least: Int) -> List<Thinned> {
+  expect @thin(draw, least - 1) fails BudgetTooSmall { needed } and needed == least
+  @checked_draws(draw, least)
+}
+
 pub fn Job.expect_pins_kept(self, thinned: Thinned) {
   for pin in @pins else [] {
     expect thinned.chances[pin] == 1.0
@@ -96,4 +102,9 @@ pub fn mean_error(draws: [Thinned], kind: CutKind) -> F64 {
   })
 
   errors.sum() / F64(errors.size)
+}
+
+// Sorts some chances or weights, and rounds them to six places.
+pub fn sorted_and_rounded(numbers: [F64]) -> List<F64> {
+  numbers.map(number => number.round_to(6)).sorted_by(number => number)
 }

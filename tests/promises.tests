@@ -1,10 +1,10 @@
 // The steady draw leaves no node further off than it was promised.
 
 import random
-import /src/samples { Sample, graph_of, lumpy_graph }
+import /src/samples { Sample, components, graph_of, lumpy_graph }
 import /thinning { BudgetTooSmall, Edge, Graph, Thinned }
-import ./jobs { Job, expect_promises_kept, without_and_with_pins }
-import ./traffic { Traffic, traffic_budget }
+import ./jobs { Draw, Job, expect_promises_kept, without_and_with_pins }
+import ./traffic { Traffic, place_count, traffic_budget }
 
 fn expect_true_promises(graph: Graph, thinned: Thinned, promises: [F64]) {
   expect promises.size == graph.node_count
@@ -67,4 +67,11 @@ test "places with few edges, none or only a loop are promised no error, and loop
   expect job.run(:steady, 401, edit rng) fails BudgetTooSmall { needed: 402 }
   expect rng.next() == untouched.next()
   expect job.promised_errors(401) fails BudgetTooSmall { needed: 402 }
+}
+
+test "a result can be thinned again, and stays connected and within its new promises" {
+  once = Job(Traffic.equal.graph()).thin(:steady, traffic_budget, seed: 1)
+  for twice in Job(Graph.new(place_count, once.edges)).checked_draws(each(Draw.all), 2000) {
+    expect components(place_count, twice.edges).all(label => label == 0)
+  }
 }

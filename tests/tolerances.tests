@@ -61,6 +61,13 @@ test "a tolerance of 10% takes at most 20,000 edges of traffic, or 24,000 in fou
   _ = job.checked_draws(:steady, budget)
 }
 
+test "in four towns, a tolerance of 10% takes 10,976 edges, and the steady draw stays within it" {
+  set_time_limit(120s)
+  job = Job(Traffic.four_towns.graph())
+  expect job.budget_for(0.1) == 10_976 and job.largest_promise(10_976) <= 0.1
+  _ = job.checked_draws(:steady, 10_976)
+}
+
 test "a tolerance of 10% takes at most 9,000 edges of equal traffic, or 7,000 with larger places" {
   expect budget_for(Traffic.equal.graph(), 0.1) <= 9000
   expect budget_for(ten_larger_places(1.5), 0.1) <= 7000
