@@ -46,7 +46,7 @@ fn main() {
 
 `thin` promises no size of error, and a cut that wasn't tried may be further off. Its errors shrink roughly with the square root of the budget, and single nodes usually have the largest. If they're too large, raise the budget or use the steady draw. Don't draw again until they look good, since choosing among draws changes the expected weights.
 
-**Any budget near the smallest gives large errors,** with or without pins, since a few edges have to stand for all those that aren't certain. Equal traffic among 400 places needs 400 edges, but a typical random half is then 99% off, and still 11% at 450. Single nodes can be further off there than if edges were dropped evenly.
+**Any budget near the least gives large errors,** with or without pins, since a few edges have to stand for all those that aren't certain. Equal traffic among 400 places needs 400 edges, but a typical random half is then 99% off, and still 11% at 450. Single nodes can be further off there than if edges were dropped evenly.
 
 The same graph, pins, budget and seed give the same answers, but only within one version of this package. The chances, kept edges, cluster cuts, promises and budgets for a tolerance can differ from an earlier version's, so renew any that you've recorded when you upgrade.
 
@@ -120,7 +120,7 @@ A pinned edge is in every result at its original weight, with a chance of 1, and
 
 The budget has to hold the pins, enough other edges to connect what was connected, and one more if any are left. Otherwise the call fails with `BudgetTooSmall { needed }`. One edge for each node and one for each pin is always accepted.
 
-Allow well more than that. Near the smallest budget the errors are large, and **a light pin can cost a heavy link its certainty.** If two towns are joined by an edge of weight 1,000 and a pinned one of weight 0, the pin is enough to connect them, so at the smallest budget the heavy edge is nearly always dropped. Larger budgets make such links certain again, heaviest first, at one for every two more places.
+Allow well more than that. Near the least budget the errors are large, and **a light pin can cost a heavy link its certainty.** If two towns are joined by an edge of weight 1,000 and a pinned one of weight 0, the pin is enough to connect them, so at the least budget the heavy edge is nearly always dropped. Larger budgets make such links certain again, heaviest first, at one for every two more places.
 
 ### Which draw to choose
 Choose `thin_steadily` if the nodes' weights matter, as when you divide by them, or if you need a guarantee. Choose `thin` if only larger cuts matter and you want the speed. For the same seed, the two keep different edges.
@@ -133,7 +133,7 @@ Choose `thin_steadily` if the nodes' weights matter, as when you divide by them,
 | A typical random half's error | 0.9% | 0.9% |
 
 ## How it works
-1. It peels off spanning forests, heaviest edges first, until no edge is left (src/forests.stet). Nearly equal weights count as ties, whatever their unit, so the first forest may not be the very heaviest. With no pins, it's always kept. Pins are always kept too, and at the smallest budget they stand in for as many of its edges as they can, lightest first. Half of the places above that budget, rounded up, make those certain again, heaviest first (src/pins.stet).
+1. It peels off spanning forests, heaviest edges first, until no edge is left (src/forests.stet). Nearly equal weights count as ties, whatever their unit, so the first forest may not be the very heaviest. With no pins, it's always kept. Pins are always kept too, and at the least budget they stand in for as many of its edges as they can, lightest first. Half of the places above that budget, rounded up, make those certain again, heaviest first (src/pins.stet).
 2. An edge of weight w in forest k has a strength of k × w, and any cut between its ends weighs at least half of that, since its ties may be lighter than it is. That overlooks its lighter alternatives, so the heavier edges between two clusters are also judged together, by their total weight (src/strengths.stet). Chaining those strengths gives each edge a share, and no edge is more than twice its share of any cut (src/clusters.stet).
 3. The rest of the budget becomes chances in proportion to those shares, up to 1 (src/chances.stet).
 4. Pivotal sampling picks exactly that many edges with exactly those chances (src/lottery.stet), and each one's weight is divided by its chance. Clusters merge two at a time, along the strongest edges first, and the edges between each two are drawn among themselves first.
@@ -145,7 +145,7 @@ For `thin`, a million edges take about 0.5 s, and ten million take 4 to 9 s and 
 ## What's proved
 These rules hold for every graph, list of pins, budget and seed. No call panics, unless memory runs out, and the draws, `promised_errors` and `budget_for` always end.
 
-The smallest budget is the number of pins, plus the fewest other edges that it takes to connect what was connected, plus 1 if any edges are left. With no pins, that's nodes − components + 1, or the number of edges if that's smaller. `thin`, `thin_steadily` and `promised_errors` refuse just the budgets below it, and give it as `needed`. A refused call takes no random numbers.
+The least budget is the number of pins, plus the fewest other edges that it takes to connect what was connected, plus 1 if any edges are left. With no pins, that's nodes − components + 1, or the number of edges if that's smaller. `thin`, `thin_steadily` and `promised_errors` refuse just the budgets below it, and give it as `needed`. A refused call takes no random numbers.
 
 `thin` and `thin_steadily` report the same chances, and in both:
 - The result has exactly the original's connected components.
@@ -157,12 +157,12 @@ The smallest budget is the number of pins, plus the fewest other edges that it t
 
 **That the steady draw keeps its promises, and so stays within your tolerance, is only tested.** This much is proved of them:
 - `promised_errors` has a number for each node. It's 0 if each of the node's edges is pinned, is certain, weighs nothing or is a loop.
-- `budget_for` refuses just the tolerances that are negative or not a number. Its budget is accepted, is at most the number of edges, and has no promise over the tolerance. With one edge fewer, the budget is refused or some promise is over. An infinite tolerance gives the smallest budget. A promise can rise with the budget, though that's rare, so check `promised_errors` again if you round the budget up.
+- `budget_for` refuses just the tolerances that are negative or not a number. Its budget is accepted, is at most the number of edges, and has no promise over the tolerance. With one edge fewer, the budget is refused or some promise is over. An infinite tolerance gives the least budget. A promise can rise with the budget, though that's rare, so check `promised_errors` again if you round the budget up.
 
 It's also proved that:
 - `Graph.new` accepts just the graphs described in the table of calls.
 - `PinnedGraph.new` pins just the edges that it's given, once each. It refuses just the lists with a number that isn't an edge's index, and names the first such number.
-- When the certain edges are chosen, the others are left at least half of the places above the smallest budget, rounded down. That the chances follow this choice is only tested.
+- When the certain edges are chosen, the others are left at least half of the places above the least budget, rounded down. That the chances follow this choice is only tested.
 - `cut_weight` adds up just the edges that cross its cut.
 - `worst_error` is the largest of the errors' sizes, if none is NaN.
 - When the edges are sorted for peeling, each comes before every lighter one of half its weight or less. That the forests follow this order is only tested.

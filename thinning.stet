@@ -13,7 +13,7 @@ import ./src/chances { allot, certain, chance_of, ticket_bits }
 import ./src/clusters { Clusters }
 import ./src/cuts
 import ./src/forests {
-  forest_crosses, heaviest_first, lists_every_edge, lone_nodes_are_components, peel,
+  flagged_edges_span, heaviest_first, lists_every_edge, lone_nodes_are_components, peel,
 }
 import ./src/graphs
 import ./src/halving
@@ -297,7 +297,7 @@ pub fn PinnedGraph.budget_for(self, tolerance: F64) -> Size fails InvalidToleran
   lines = Lines(@graph, survey.clusters, survey.groups)
 
   // The promises needn't fall with each edge that's added. This only relies on its two ends.
-  var too_few = backbone.smallest_budget() - 1, enough = @graph.edges.size
+  var too_few = backbone.least_budget() - 1, enough = @graph.edges.size
   while too_few + 1 < enough {
     invariant @least_budget() - 1 <= too_few < enough <= @graph.edges.size
     invariant enough == @graph.edges.size
@@ -337,7 +337,7 @@ fn keep(graph: Graph, take odds: Odds, take sources: List<Size>, edit rng: Rng) 
   edges = sources.map(index => scaled_up(graph.edges[index], chances[index]))
   trial_cuts = cuts.try_cuts(graph, edges, clusters.smaller_sides(), edit rng)
   thinned = Thinned { edges, sources, chances, trial_cuts }
-  proof forest_is_enough(graph, (old odds).is_required, thinned)
+  proof spanning_is_enough(graph, (old odds).is_required, thinned)
   thinned
 }
 
@@ -353,10 +353,7 @@ spec fn Odds.are_for(self, graph: Graph) -> Bool {
     and (every index, count in @tickets {
       1 <= count <= certain and (count == certain or not @is_required[index])
     })
-    and every side: List<Int> {
-      forest_crosses(graph, @is_required, side)
-        or every edge in graph.edges { not edge.crosses(side) }
-    }
+    and flagged_edges_span(graph, @is_required)
 }
 
 fn Odds.new(pinned: PinnedGraph, budget: Int) -> Odds fails BudgetTooSmall {
@@ -380,7 +377,7 @@ fn Odds.new(pinned: PinnedGraph, budget: Int) -> Odds fails BudgetTooSmall {
   PinnedGraph { graph, pins } = pinned
   order = heaviest_first(graph)
   backbone = Backbone(graph, order, pins)
-  needed = backbone.smallest_budget()
+  needed = backbone.least_budget()
   if budget < needed { fail BudgetTooSmall { needed } }
 
   Survey { shares, groups, clusters } = Survey(graph, order)
@@ -562,22 +559,18 @@ pub spec fn reports_real_errors(graph: Graph, thinned: Thinned) -> Bool {
     }
 }
 
-// The components and the bridges depend only on keeping the first forest.
-proof fn forest_is_enough(graph: Graph, is_in_forest: [Bool], thinned: Thinned) {
-  require is_in_forest.size == graph.edges.size, has_only_scaled_originals(graph, thinned)
-  require every side: List<Int> {
-    forest_crosses(graph, is_in_forest, side)
-      or every edge in graph.edges { not edge.crosses(side) }
-  }
-
-  require every index, flag in is_in_forest {
+// The components and the bridges depend only on being sure to keep some edges that span the graph.
+proof fn spanning_is_enough(graph: Graph, is_required: [Bool], thinned: Thinned) {
+  require is_required.size == graph.edges.size, has_only_scaled_originals(graph, thinned)
+  require flagged_edges_span(graph, is_required)
+  require every index, flag in is_required {
     if flag { thinned.chances[index] == 1.0 and thinned.sources.has(index) }
   }
 
   claim has_same_components(graph, thinned)
   claim keeps_bridges(graph, thinned)
 
-  prove every index, flag in is_in_forest {
+  prove every index, flag in is_required {
     if flag {
       any kept in thinned.edges { kept == graph.edges[index] }
     }

@@ -22,7 +22,7 @@ pub fn chance_of(tickets: Int) -> F64 {
 }
 
 // Every required edge needs a place, and the others need one more between them to have any chance.
-pub fn smallest_budget(is_required: [Bool]) -> Size {
+pub fn least_budget(is_required: [Bool]) -> Size {
   min(is_required.count(flag => flag) + 1, is_required.size)
 }
 
@@ -30,7 +30,7 @@ pub fn smallest_budget(is_required: [Bool]) -> Size {
 // in proportion to its share, until it's certain too.
 pub fn allot(shares: [F64], is_required: [Bool], budget: Size) -> List<Int> {
   require shares.size == is_required.size, shares.size <= max_size
-  proved require smallest_budget(is_required) <= budget <= shares.size
+  proved require least_budget(is_required) <= budget <= shares.size
 
   claim never panics
   claim terminates

@@ -13,7 +13,7 @@ test "chances follow the shares, up to certainty" {
   expect chances_for([0.0, 1e-9, 1.0], [false, false, false], 3) == [1.0, 1.0, 1.0]
 }
 
-test smallest_budget {
+test least_budget {
   []                   => 0
   [true, true]         => 2
   [false]              => 1
@@ -26,7 +26,7 @@ type Edges = List<(Halvings, Bool)> where it.size <= 20
 test "tickets use up any budget, and follow the plain version's chances" (edges: Edges) {
   shares = edges.map(((halvings, _)) => 0.9 / F64(1 << halvings))
   is_required = edges.map(((_, flag)) => flag)
-  for budget in smallest_budget(is_required)..=edges.size {
+  for budget in least_budget(is_required)..=edges.size {
     tickets = allot(shares, is_required, budget)
     expect tickets.sum() == budget * certain
     for index, chance in plain_chances(shares, is_required, budget) {

@@ -93,10 +93,10 @@ fn is_within(ratio: F64, heavier: Edge, lighter: Edge) -> Bool {
 // in the same order as their values.
 pub fn descending(number: F64) -> Int { -Int(number.abs().bits()) }
 
-// Returns a flag for each edge, set if it's in the first spanning forest. An edge joins that forest
-// unless the pins, and the edges before it in `order`, already connect its ends. The pins are
-// flagged too, even if they make a cycle.
-pub fn first_forest(graph: Graph, order: [Size], pins: [Size] = []) -> List<Bool> {
+// Returns a flag for each edge, set for the pins and the fewest edges that span the graph with
+// them. Every pin is flagged, even in a cycle. Any other edge is flagged unless the pins, and the
+// edges before it in `order`, already connect its ends. With no pins, that gives the first forest.
+pub fn essential_edges(graph: Graph, order: [Size], pins: [Size] = []) -> List<Bool> {
   proved require lists_every_edge(order, graph), graph.has_edges_at(pins)
 
   claim never panics
@@ -110,22 +110,21 @@ pub fn first_forest(graph: Graph, order: [Size], pins: [Size] = []) -> List<Bool
     result.count(flag => flag) == graph.node_count - graph.component_count()
   }
 
-  claim every side: List<Int> {
-    forest_crosses(graph, result, side) or every edge in graph.edges { not edge.crosses(side) }
-  }
+  claim flagged_edges_span(graph, result)
 
-  var is_in_forest = List.filled(graph.edges.size, false), trees = UnionFind.new()
+  var is_essential = List.filled(graph.edges.size, false), trees = UnionFind.new()
   for at, index in pins {
-    invariant every member, flag in is_in_forest { flag == pins[..at].has(member) }
-    invariant is_in_forest.count(flag => flag) == at
+    invariant every member, flag in is_essential { flag == pins[..at].has(member) }
+    invariant is_essential.count(flag => flag) == at
     invariant at > 0 or every node: Int { trees.smallest_in_set(node) == node }
 
     _ = trees.union(graph.edges[index].a, graph.edges[index].b)
-    is_in_forest[index] = true
+    is_essential[index] = true
   }
 
-  // Each edge of the forest stops one node from being a root, and that's never node 0. So the
-  // forest has fewer edges than the graph has nodes, by the number of roots that are left.
+  // Each edge that's flagged from here on stops one node from being a root, and that's never
+  // node 0. So there are as many of them as the roots that the pins left, less those left at the
+  // end.
   spec var was_root =
     range_list(0, graph.node_count).map(node => trees.smallest_in_set(node) != node)
   spec joined_by_pins = was_root.count(flag => flag)
@@ -136,7 +135,7 @@ pub fn first_forest(graph: Graph, order: [Size], pins: [Size] = []) -> List<Bool
     }
 
     invariant every side: List<Int> {
-      forest_crosses(graph, is_in_forest, side) or splits_no_tree(trees, side)
+      flagged_edge_crosses(graph, is_essential, side) or splits_no_tree(trees, side)
     }
 
     invariant every node in 0..graph.node_count {
@@ -149,32 +148,32 @@ pub fn first_forest(graph: Graph, order: [Size], pins: [Size] = []) -> List<Bool
     }
 
     invariant every member, edge in graph.edges {
-      if is_in_forest[member] {
+      if is_essential[member] {
         trees.smallest_in_set(edge.a) == trees.smallest_in_set(edge.b)
       }
     }
 
-    invariant is_in_forest.count(flag => flag) - pins.size
+    invariant is_essential.count(flag => flag) - pins.size
       == was_root.count(flag => flag) - joined_by_pins
 
     edge = graph.edges[index]
     spec larger_root = max(trees.smallest_in_set(edge.a), trees.smallest_in_set(edge.b))
     if trees.union(edge.a, edge.b) {
-      is_in_forest[index] = true
+      is_essential[index] = true
       spec was_root[larger_root] = true
     }
   }
 
   proof roots_are_components(graph, trees, was_root)
-  is_in_forest
+  is_essential
 }
 
 // Peels off successive spanning forests until no edge is left, and returns the number of each
 // edge's forest, counting from 1. A loop is in no forest, and gets 0.
 //
 // The forests all grow together, in one pass: each edge goes in the first one that doesn't connect
-// its ends yet. Forest 1 is the one that `first_forest` finds, which is kept apart so that the
-// components don't depend on this search.
+// its ends yet. Forest 1 is what `essential_edges` finds with no pins. That's kept apart so that
+// the components don't depend on this search.
 pub fn peel(graph: Graph, order: [Size]) -> List<Size> {
   proved require lists_every_edge(order, graph)
 
@@ -288,8 +287,15 @@ proof fn ties_are_close(graph: Graph, order: [Size], count: Size, heaviest: Edge
   prove not outweighs(heaviest, lightest)
 }
 
-pub spec fn forest_crosses(graph: Graph, is_in_forest: [Bool], side: [Int]) -> Bool {
-  any index, edge in graph.edges { is_in_forest.get(index) == true and edge.crosses(side) }
+// Whether the flagged edges connect all that the graph does.
+pub spec fn flagged_edges_span(graph: Graph, flags: [Bool]) -> Bool {
+  every side: List<Int> {
+    flagged_edge_crosses(graph, flags, side) or every edge in graph.edges { not edge.crosses(side) }
+  }
+}
+
+spec fn flagged_edge_crosses(graph: Graph, flags: [Bool], side: [Int]) -> Bool {
+  any index, edge in graph.edges { flags.get(index) == true and edge.crosses(side) }
 }
 
 spec fn splits_no_tree(trees: UnionFind, side: [Int]) -> Bool {

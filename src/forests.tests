@@ -31,21 +31,21 @@ test "weights that are over two thirds of the heaviest are all its ties" {
   expect heaviest_first(Graph.new(2, edges)) == heaviest_first(Graph.new(2, equals))
 }
 
-test "the first forest leaves out the lightest edge of a cycle" {
+test "the essential edges leave out the lightest edge of a cycle" {
   graph = Graph.new(3, [
     Edge { a: 0, b: 1, weight: 5.0 },
     Edge { a: 1, b: 2, weight: 1.0 },
     Edge { a: 2, b: 0, weight: 3.0 },
   ])
 
-  expect first_forest(graph, heaviest_first(graph)) == [true, false, true]
+  expect essential_edges(graph, heaviest_first(graph)) == [true, false, true]
 }
 
-test "the first forest is the plain version's" (sample: Sample) {
+test "with no pins, the essential edges are the plain version's first forest" (sample: Sample) {
   graph = graph_of(sample)
   order = heaviest_first(graph)
-  is_in_forest = first_forest(graph, order)
-  expect order.filter(index => is_in_forest[index]) == (peel_plainly(graph, order).first() else [])
+  is_essential = essential_edges(graph, order)
+  expect order.filter(index => is_essential[index]) == (peel_plainly(graph, order).first() else [])
 }
 
 fn expect_plain_forests(graph: Graph) {

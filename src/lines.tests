@@ -1,7 +1,7 @@
 import random { Rng }
-import ./chances { allot, smallest_budget, ticket_bits }
+import ./chances { allot, least_budget, ticket_bits }
 import ./dice { LoadedDice }
-import ./forests { first_forest, heaviest_first }
+import ./forests { essential_edges, heaviest_first }
 import ./halving
 import ./samples { Sample, exact_cut, graph_of, lumpy_graph, strengths_of }
 
@@ -46,9 +46,9 @@ fn error_at(node: Int, graph: Graph, lineup: Lineup, rolls: [Int]) -> F64 {
 test "a search for the worst coins can't break a node's promise" (seed: u64) {
   var rng = random.new(seed)
   graph = lumpy_graph(seed)
-  is_required = first_forest(graph, heaviest_first(graph))
+  is_required = essential_edges(graph, heaviest_first(graph))
   shares = graph.edges.map(_ => 0.1 + rng.float())
-  tickets = allot(shares, is_required, smallest_budget(is_required) + rng.below(40))
+  tickets = allot(shares, is_required, least_budget(is_required) + rng.below(40))
   lines = lines_of(graph)
   lineup = lines.line_up(graph, tickets)
   node = rng.below(graph.node_count)

@@ -1,7 +1,7 @@
 // The edges that the caller pins, and how they share a budget with the first forest.
 
-import ./chances { smallest_budget }
-import ./forests { first_forest, forest_crosses, lists_every_edge }
+import ./chances { least_budget }
+import ./forests { essential_edges, lists_every_edge }
 import ./graphs { Graph }
 
 // The first number in the caller's list that isn't the index of an edge.
@@ -50,38 +50,38 @@ pub fn Backbone.new(graph: Graph, order: [Size], pins: [Size]) -> Backbone {
 
   claim never panics
   claim terminates
-  claim identical(result.is_essential, first_forest(graph, order, pins))
+  claim identical(result.is_essential, essential_edges(graph, order, pins))
 
-  is_essential = first_forest(graph, order, pins)
+  is_essential = essential_edges(graph, order, pins)
   if pins.is_empty() { return Backbone { is_essential, spares: [] } }
 
-  is_first = first_forest(graph, order)
+  is_first = essential_edges(graph, order, pins: [])
   spares = order.filter(index => is_first[index] and not is_essential[index])
   Backbone { is_essential, spares }
 }
 
-pub fn Backbone.smallest_budget(self) -> Size { smallest_budget(@is_essential) }
+pub fn Backbone.least_budget(self) -> Size { least_budget(@is_essential) }
 
 // Returns a flag for each edge, set if it's essential, or is a spare that the budget has room for.
 //
 // The components don't need the spares, but a pin may weigh nothing, so they come back from the
-// first place above the smallest budget. They only get every other place, or the one place that was
+// first place above the least budget. They only get every other place, or the one place that was
 // left would have to stand for all of the other edges.
 pub fn Backbone.required_at(self, budget: Size) -> List<Bool> {
-  proved require @smallest_budget() <= budget <= @is_essential.size
+  proved require @least_budget() <= budget <= @is_essential.size
 
   claim never panics
   claim terminates
-  claim result.size == @is_essential.size and smallest_budget(result) <= budget
+  claim result.size == @is_essential.size and least_budget(result) <= budget
   claim every index, flag in @is_essential {
     if flag { result[index] }
   }
 
-  // The other edges are left at least half of the places above the smallest budget, rounded down.
-  claim budget - smallest_budget(result) >= (budget - @smallest_budget()) / 2
+  // The other edges are left at least half of the places above the least budget, rounded down.
+  claim budget - least_budget(result) >= (budget - @least_budget()) / 2
 
   var is_required = copy @is_essential
-  room = (budget - @smallest_budget()).ceil_div(2)
+  room = (budget - @least_budget()).ceil_div(2)
   for index in @spares.first_items(room) { is_required[index] = true }
   is_required
 }

@@ -147,7 +147,7 @@ pub fn plain_shares(graph: Graph, order: [Size]) -> List<F64> {
 
 // Starts with the pins and the first forest, and drops each of that forest's edges, lightest first,
 // that isn't pinned and that the components can do without. Then the first, third, fifth and so on
-// of the places above the smallest budget each bring back the heaviest one.
+// of the places above the least budget each bring back the heaviest one.
 pub fn plain_required(graph: Graph, order: [Size], pins: [Int], budget: Size) -> List<Bool> {
   forest = peel_plainly(graph, order).first() else []
   var kept = order.filter(index => pins.has(index) or forest.has(index))
@@ -159,8 +159,8 @@ pub fn plain_required(graph: Graph, order: [Size], pins: [Int], budget: Size) ->
     }
   }
 
-  smallest = kept.size + 1
-  for _ in smallest + 1..=budget by 2 {
+  least = kept.size + 1
+  for _ in least + 1..=budget by 2 {
     if forest.first_where(index => not kept.has(index)) is some(index) { kept.push(index) }
   }
 

@@ -1,7 +1,7 @@
 // The chance that each edge is given.
 
 import random
-import /src/forests { first_forest, heaviest_first }
+import /src/forests { essential_edges, heaviest_first }
 import /src/plain { plain_chances, plain_required, plain_shares }
 import /src/samples { Sample, clique, graph_of, lumpy_graph }
 import /thinning { Edge, Graph }
@@ -104,7 +104,7 @@ test "edges that are about as replaceable get chances about in proportion to the
 
   // One more edge, elsewhere, can change which weights are ties.
   graph = Graph.new(122, edges + [Edge { a: 120, b: 121, weight: unit * 4.0 * rng.float() }])
-  is_first = first_forest(graph, heaviest_first(graph))
+  is_first = essential_edges(graph, heaviest_first(graph))
   chances = Job(graph).chances(300)
   rates = compared
     .filter(index => not is_first[index])

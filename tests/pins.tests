@@ -148,7 +148,7 @@ test "with any pins, the edges outside the first forest aren't starved of the sp
   }
 }
 
-test "every other place above the smallest budget makes the next heaviest forest edge certain" {
+test "every other place above the least budget makes the next heaviest forest edge certain" {
   draw = each(Draw.all)
   weights = [8.0, 4.0, 2.0, 0.0, 0.0, 0.0] + List.filled(30, 1.0)
   edges =
@@ -162,7 +162,7 @@ test "every other place above the smallest budget makes the next heaviest forest
   }
 }
 
-test "a weightless pin costs the road between two towns its certainty only at the smallest budget" {
+test "a weightless pin costs the road between two towns its certainty only at the least budget" {
   // The road is much heavier than a street and has the pin's ends, or is lighter and has its own.
   draw = each(Draw.all)
   (town_size, weight, pinned_place) = each((100, 1000.0, 0), (10, 0.5, 1))

@@ -33,7 +33,7 @@ test "the budget for a tolerance meets it, and one edge fewer doesn't" (
   }
 }
 
-test "a tolerance of 0 takes every edge that matters, and an infinite one the smallest budget" {
+test "a tolerance of 0 takes every edge that matters, and an infinite one the least budget" {
   expect budget_for(five_nodes(), 0.0) == 10
   expect budget_for(five_nodes(), F64.infinity()) == 5
 
