@@ -5,8 +5,8 @@
 // strongest edges first gives such a bound for every pair of nodes.
 
 import ./cuts { is_side }
-import ./forests { descending }
 import ./graphs { Graph, max_size }
+import ./sort_keys { descending }
 
 // A union-find that remembers its merges. The smaller cluster always goes under the larger one and
 // paths are never shortened, so a tree is at most log2(nodes) deep.

@@ -3,6 +3,7 @@
 import graph { UnionFind }
 import random { Rng }
 import ./graphs { Edge, Graph, degree_offsets, max_size }
+import ./sort_keys { descending }
 
 // An edge is always a tie of the heaviest one left if their ratio is below the first of these, and
 // never from the second on.
@@ -88,10 +89,6 @@ fn gather_ties(graph: Graph, edit order: [Size], edit rng: Rng) -> Size {
 fn is_within(ratio: F64, heavier: Edge, lighter: Edge) -> Bool {
   lighter.weight == heavier.weight or lighter.weight * ratio > heavier.weight
 }
-
-// A sort key that puts larger numbers first. It's for numbers that aren't negative, whose bits are
-// in the same order as their values.
-pub fn descending(number: F64) -> Int { -Int(number.abs().bits()) }
 
 // Returns a flag for each edge, set for the pins and the fewest edges that span the graph with
 // them. Every pin is flagged, even in a cycle. Any other edge is flagged unless the pins, and the

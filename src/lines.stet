@@ -13,9 +13,9 @@
 import random
 import ./chances { certain, chance_of }
 import ./clusters { Clusters }
-import ./forests { descending }
 import ./graphs { Edge, Graph, max_size }
 import ./halving { Seat, Seating }
+import ./sort_keys { descending }
 
 // The seats are in the order of the graph's edges. A node's outer line has the node's number.
 pub type Lines { seats: List<Seat>, node_of_line: List<Size> }

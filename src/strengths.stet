@@ -12,8 +12,9 @@
 
 import graph { UnionFind }
 import ./clusters { Clusters }
-import ./forests { descending, lists_every_edge }
+import ./forests { lists_every_edge }
 import ./graphs { Graph, max_size }
+import ./sort_keys { descending }
 
 // An edge only gets a second look if its ends could turn out to be this many times as strongly
 // joined. Otherwise nearly every edge would get one, which is much slower.
