@@ -13,14 +13,14 @@ import ./src/chances { allot, certain, chance_of, ticket_bits }
 import ./src/clusters { Clusters }
 import ./src/cuts
 import ./src/forests {
-  flagged_edges_span, heaviest_first, lists_every_edge, lone_nodes_are_components, peel,
+  flagged_edges_span, heaviest_first, lists_every_edge, lone_nodes_are_components,
 }
 import ./src/graphs
 import ./src/halving
 import ./src/lines { Lines, Lineup, cannot_change, in_graph_order, lists_each_once }
 import ./src/lottery
 import ./src/pins as pinning { Backbone, checked_pins }
-import ./src/strengths { edge_strengths }
+import ./src/survey { Survey }
 
 pub type Edge = graphs.Edge
 pub type Graph = graphs.Graph
@@ -294,7 +294,7 @@ pub fn PinnedGraph.budget_for(self, tolerance: F64) -> Size fails InvalidToleran
   order = heaviest_first(@graph)
   backbone = Backbone(@graph, order, @pins)
   survey = Survey(@graph, order)
-  lines = Lines(@graph, survey.clusters, survey.groups)
+  lines = survey.lines(@graph)
 
   // The promises needn't fall with each edge that's added. This only relies on its two ends.
   var too_few = backbone.least_budget() - 1, enough = @graph.edges.size
@@ -380,7 +380,7 @@ fn Odds.new(pinned: PinnedGraph, budget: Int) -> Odds fails BudgetTooSmall {
   needed = backbone.least_budget()
   if budget < needed { fail BudgetTooSmall { needed } }
 
-  Survey { shares, groups, clusters } = Survey(graph, order)
+  Survey { shares, groups, clusters, .. } = Survey(graph, order)
   places = min(budget, graph.edges.size)
   is_required = backbone.required_at(places)
   tickets = allot(shares, is_required, places)
@@ -391,24 +391,6 @@ fn Odds.line_up(self, graph: Graph) -> Lineup {
   proved require @are_for(graph)
 
   Lines(graph, @clusters, @groups).line_up(graph, @tickets)
-}
-
-// How replaceable each edge is, which is the same for any budget.
-type Survey { shares: List<F64>, groups: List<Size>, clusters: Clusters }
-
-fn Survey.new(graph: Graph, order: [Size]) -> Survey {
-  proved require lists_every_edge(order, graph)
-
-  claim never panics
-  claim terminates
-  claim result.shares.size == graph.edges.size and result.groups.size == graph.edges.size
-  claim result.clusters.node_count() == graph.node_count
-  claim every group in result.groups { group < 2 * graph.node_count }
-
-  clusters = Clusters(graph, edge_strengths(graph, order, peel(graph, order)))
-  ratings = clusters.rate(graph)
-  shares = ratings.map(rating => rating.share)
-  Survey { shares, groups: ratings.map(rating => rating.group), clusters }
 }
 
 // Returns the total weight of the edges that have just one end in `side`. To try a cut of your own,

@@ -3,12 +3,9 @@ import ./forests { heaviest_first }
 import ./graphs { Edge }
 import ./plain { plain_meetings, plain_shares }
 import ./samples {
-  Sample, all_sides, clique, components, exact_cut, graph_of, lumpy_graph, strengths_of,
-  uneven_graph,
+  Sample, all_sides, clique, components, exact_cut, graph_of, lumpy_graph, uneven_graph,
 }
-
-fn clusters_of(graph: Graph) -> Clusters { Clusters(graph, strengths_of(graph)) }
-fn ratings_of(graph: Graph) -> List<Rating> { clusters_of(graph).rate(graph) }
+import ./survey { Survey, survey_of }
 
 // The largest ratio below 2 between two weights, which is 1 unless some are nearly equal.
 fn widest_tie(edges: [Edge]) -> F64 {
@@ -18,13 +15,13 @@ fn widest_tie(edges: [Edge]) -> F64 {
 
 fn expect_shares_bound_cuts(graph: Graph) {
   slack = widest_tie(graph.edges)
-  ratings = ratings_of(graph)
-  expect ratings.all(rating => 0.0 <= rating.share <= 1.0)
+  shares = survey_of(graph).shares
+  expect shares.all(share => 0.0 <= share <= 1.0)
   for side in all_sides() {
     whole = exact_cut(graph.edges, side)
     for index, edge in graph.edges {
       if side.has(edge.a) != side.has(edge.b) and edge.weight > 0.0 {
-        expect edge.weight / (slack * whole) <= ratings[index].share
+        expect edge.weight / (slack * whole) <= shares[index]
       }
     }
   }
@@ -39,8 +36,7 @@ test "no edge is more of a cut than its share says, but for how much ties differ
 
 test "two nodes are joined as strongly as the best path between them" (sample: Sample) {
   graph = graph_of(sample)
-  strengths = strengths_of(graph)
-  clusters = Clusters(graph, strengths)
+  Survey { strengths, clusters, .. } = survey_of(graph)
   for edge in graph.edges.filter(edge => edge.a != edge.b) {
     var best = List.filled(graph.node_count, -1.0)
     best[edge.a] = F64.infinity()
@@ -58,34 +54,38 @@ test "two nodes are joined as strongly as the best path between them" (sample: S
 
 test "three links between two cliques are a third of their cut each, and in one group" {
   links = List.filled_by(3, node => Edge { a: node, b: 40 + node, weight: 1.0 })
-  ratings = ratings_of(Graph.new(80, links + clique(0, 40) + clique(40, 80)))
-  for rating in ratings[..3] {
-    expect rating == Rating { share: 1.0 / 3.0, group: ratings[0].group }
+  Survey { shares, groups, .. } = survey_of(Graph.new(80, links + clique(0, 40) + clique(40, 80)))
+  for index in 0..3 {
+    expect shares[index] == 1.0 / 3.0 and groups[index] == groups[0]
   }
 
   // A clique of 40 splits into 20 spanning trees at best, and all of its edges are alike.
-  expect ratings[3..].all(rating => rating.share <= 1.0 / 17.0 and rating.group != ratings[0].group)
+  for index in 3..shares.size {
+    expect shares[index] <= 1.0 / 17.0 and groups[index] != groups[0]
+  }
 }
 
 test "a loop is rated by its share of the weight at its node" {
   node = each(0, 1)
   graph = Graph.new(2, [Edge { a: node, b: node, weight: 1.0 }, Edge { a: 0, b: 1, weight: 3.0 }])
-  expect ratings_of(graph).map(rating => rating.share) == [0.25, 1.0]
+  expect survey_of(graph).shares == [0.25, 1.0]
 }
 
-test "the shares are the plain version's" (seed: u64) {
+test "with whole weights, the shares are exactly the plain version's" (seed: u64) {
   for graph in [lumpy_graph(seed), uneven_graph(seed)] {
-    expect ratings_of(graph).map(rating => rating.share)
-      == plain_shares(graph, heaviest_first(graph))
+    expect survey_of(graph).shares == plain_shares(graph, heaviest_first(graph))
   }
 }
 
-// The two add up a bundle in different orders, which shows unless the weights are whole numbers.
-test "with any weights, they differ only by rounding" (sample: Sample) {
+// The two versions add up a bundle in different orders, which shows unless the weights are whole
+// numbers.
+test "with any weights, the shares differ from the plain version's only by rounding" (
+  sample: Sample,
+) {
   graph = graph_of(sample)
-  ratings = ratings_of(graph)
+  shares = survey_of(graph).shares
   for index, share in plain_shares(graph, heaviest_first(graph)) {
-    expect (ratings[index].share - share).abs() <= 1e-14 * share
+    expect (shares[index] - share).abs() <= 1e-14 * share
   }
 }
 
@@ -93,15 +93,15 @@ test "heavier links are rated by their bundle's weight, up to the strength of th
   // The links come first and make no cycle, so each is in the first forest.
   (link_count, least, most) = each((3, 6.0, 6.0), (30, 17.0, 22.0))
   links = List.filled_by(link_count, node => Edge { a: node, b: 40 + node, weight: 2.0 })
-  ratings = ratings_of(Graph.new(80, links + clique(0, 40) + clique(40, 80)))
-  expect ratings[..link_count].all(rating => 2.0 / most <= rating.share <= 2.0 / least)
+  shares = survey_of(Graph.new(80, links + clique(0, 40) + clique(40, 80))).shares
+  expect shares[..link_count].all(share => 2.0 / most <= share <= 2.0 / least)
 }
 
 test "a group is all the edges between two clusters, and no others" (sample: Sample, seed: u64) {
   for graph in [graph_of(sample), lumpy_graph(seed)] {
-    groups = ratings_of(graph).map(rating => rating.group)
+    Survey { strengths, groups, .. } = survey_of(graph)
     indexes = List<Size>.filled_by(groups.size, index => index)
-    for meeting in plain_meetings(graph, strengths_of(graph)) {
+    for meeting in plain_meetings(graph, strengths) {
       expect indexes.filter(index => groups[index] == groups[meeting.edges[0]]) == meeting.edges
     }
   }
@@ -129,7 +129,8 @@ test "the edges of a cut are one group, if they all run between the same two clu
 test "a loop doesn't compete with the edges that leave its node" {
   node = each(0, 1)
   graph = Graph.new(2, [Edge { a: node, b: node, weight: 1.0 }, Edge { a: 0, b: 1, weight: 1.0 }])
-  expect ratings_of(graph)[0].group != ratings_of(graph)[1].group
+  groups = survey_of(graph).groups
+  expect groups[0] != groups[1]
 }
 
 test "nodes that meet at the same strength join one cluster, however their edges are listed" (
@@ -137,5 +138,5 @@ test "nodes that meet at the same strength join one cluster, however their edges
 ) {
   var path = List.filled_by(63, a => Edge { a, b: a + 1, weight: 1.0 }), rng = random.new(seed)
   rng.shuffle(edit path)
-  expect clusters_of(Graph.new(64, path)).smaller_sides() == []
+  expect survey_of(Graph.new(64, path)).clusters.smaller_sides() == []
 }

@@ -3,16 +3,12 @@ import ./chances { allot, least_budget, ticket_bits }
 import ./dice { LoadedDice }
 import ./forests { essential_edges, heaviest_first }
 import ./halving
-import ./samples { Sample, exact_cut, graph_of, lumpy_graph, strengths_of }
-
-fn lines_of(graph: Graph) -> Lines {
-  clusters = Clusters(graph, strengths_of(graph))
-  Lines(graph, clusters, clusters.rate(graph).map(rating => rating.group))
-}
+import ./samples { Sample, exact_cut, graph_of, lumpy_graph }
+import ./survey { survey_of }
 
 test "an edge stands in a line at each end, and a node has few lines" (sample: Sample, seed: u64) {
   for graph in [graph_of(sample), lumpy_graph(seed)] {
-    lines = lines_of(graph)
+    lines = survey_of(graph).lines(graph)
     var inner_lines = List.filled(graph.node_count, Set<u32>())
     for index, seat in lines.seats {
       edge = graph.edges[index]
@@ -49,7 +45,7 @@ test "a search for the worst coins can't break a node's promise" (seed: u64) {
   is_required = essential_edges(graph, heaviest_first(graph))
   shares = graph.edges.map(_ => 0.1 + rng.float())
   tickets = allot(shares, is_required, least_budget(is_required) + rng.below(40))
-  lines = lines_of(graph)
+  lines = survey_of(graph).lines(graph)
   lineup = lines.line_up(graph, tickets)
   node = rng.below(graph.node_count)
   promise = lines.promises(graph, tickets)[node]

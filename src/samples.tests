@@ -2,9 +2,7 @@
 
 import math
 import random
-import ./forests { heaviest_first, peel }
 import ./graphs { Edge, Graph, max_weight }
-import ./strengths { edge_strengths }
 
 // With so few nodes and weights, generated graphs have loops, repeated edges, bridges, and weights
 // that are equal or nearly so.
@@ -66,12 +64,6 @@ pub fn uneven_graph(seed: u64) -> Graph {
   })
 
   Graph.new(sample_nodes, edges)
-}
-
-// The real strengths, for the tests of what's made from them.
-pub fn strengths_of(graph: Graph) -> List<F64> {
-  order = heaviest_first(graph)
-  edge_strengths(graph, order, peel(graph, order))
 }
 
 // An edge of weight 1 between each two of the nodes from `from` to `to - 1`.

@@ -3,7 +3,8 @@
 
 import random
 import /src/plain { plain_meetings }
-import /src/samples { clique, exact_cut, lumpy_graph, strengths_of }
+import /src/samples { clique, exact_cut, lumpy_graph }
+import /src/survey { survey_of }
 import /thinning { BudgetTooSmall, Edge, Graph, Thinned, cut_weight }
 import ./jobs { Draw, Job, expect_promises_kept }
 import ./regions { Region, generated_region, towns_of_fifty }
@@ -40,7 +41,7 @@ test "two clusters keep as many edges between them as they can expect, rounded u
   draw = each(Draw.all)
   graph = lumpy_graph(seed)
   thinned = Job(graph).thin(draw, 16 + Int(extra) % 40, seed)
-  for meeting in plain_meetings(graph, strengths_of(graph)) {
+  for meeting in plain_meetings(graph, survey_of(graph).strengths) {
     _ = expect_rounded_count(thinned, meeting.edges)
   }
 }

@@ -2,7 +2,8 @@
 
 import random
 import /src/plain { plain_meetings }
-import /src/samples { Sample, clique, exact_cut, graph_of, lumpy_graph, strengths_of }
+import /src/samples { Sample, clique, exact_cut, graph_of, lumpy_graph }
+import /src/survey { survey_of }
 import /thinning { Edge, Graph, cut_weight, thin }
 import ./jobs { Draw, Job }
 
@@ -50,7 +51,7 @@ test "every cluster of two or more nodes is tried, where it meets a larger one" 
   for graph in [graph_of(sample), lumpy_graph(seed)] {
     thinned = Job(graph).thin(draw, graph.node_count, seed)
     cuts = thinned.trial_cuts.filter(cut => cut.kind == :cluster)
-    smaller = plain_meetings(graph, strengths_of(graph)).map(meeting => meeting.smaller)
+    smaller = plain_meetings(graph, survey_of(graph).strengths).map(meeting => meeting.smaller)
     expect cuts.map(cut => cut.side).sorted() == smaller.filter(side => side.size > 1).sorted()
   }
 }
