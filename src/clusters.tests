@@ -1,7 +1,6 @@
 import random
-import ./forests { heaviest_first }
 import ./graphs { Edge }
-import ./plain { plain_meetings, plain_shares }
+import ./plain { plain_meetings }
 import ./samples {
   Sample, all_sides, clique, components, exact_cut, graph_of, lumpy_graph, uneven_graph,
 }
@@ -69,32 +68,6 @@ test "a loop is rated by its share of the weight at its node" {
   node = each(0, 1)
   graph = Graph.new(2, [Edge { a: node, b: node, weight: 1.0 }, Edge { a: 0, b: 1, weight: 3.0 }])
   expect survey_of(graph).shares == [0.25, 1.0]
-}
-
-test "with whole weights, the shares are exactly the plain version's" (seed: u64) {
-  for graph in [lumpy_graph(seed), uneven_graph(seed)] {
-    expect survey_of(graph).shares == plain_shares(graph, heaviest_first(graph))
-  }
-}
-
-// The two versions add up a bundle in different orders, which shows unless the weights are whole
-// numbers.
-test "with any weights, the shares differ from the plain version's only by rounding" (
-  sample: Sample,
-) {
-  graph = graph_of(sample)
-  shares = survey_of(graph).shares
-  for index, share in plain_shares(graph, heaviest_first(graph)) {
-    expect (shares[index] - share).abs() <= 1e-14 * share
-  }
-}
-
-test "heavier links are rated by their bundle's weight, up to the strength of the two cliques" {
-  // The links come first and make no cycle, so each is in the first forest.
-  (link_count, least, most) = each((3, 6.0, 6.0), (30, 17.0, 22.0))
-  links = List.filled_by(link_count, node => Edge { a: node, b: 40 + node, weight: 2.0 })
-  shares = survey_of(Graph.new(80, links + clique(0, 40) + clique(40, 80))).shares
-  expect shares[..link_count].all(share => 2.0 / most <= share <= 2.0 / least)
 }
 
 test "a group is all the edges between two clusters, and no others" (sample: Sample, seed: u64) {

@@ -9,6 +9,12 @@
 // So such edges get a second look, in bundles that each run between two clusters. A cut between
 // those clusters' nodes either splits one of the two, or crosses the whole bundle. So the bundle is
 // as strong as its total weight, or as the weaker cluster if that's less.
+//
+// The second look is a sweep from the highest strength down. `plan_steps` lists the levels at which
+// the forests join two nodes, or an edge starts to count in its bundle. The `Sweep` takes those
+// steps in turn, and when the level falls to a bundle's weight, raises one of that bundle's edges
+// to the level. One is enough, since two nodes are joined as strongly as the best path between
+// them.
 
 import graph { UnionFind }
 import ./clusters { Clusters }
@@ -36,13 +42,14 @@ pub fn edge_strengths(graph: Graph, order: [Size], forest_numbers: [Size]) -> Li
   steps.sort_by_int(step => descending(step.level))
 
   var sweep = Sweep(graph.node_count, strengths)
-  for Step { level, a, b, bundle } in steps {
+  for Step { level, a, b, action } in steps {
     if sweep.name_of(a) == sweep.name_of(b) { continue }
     sweep.fall_to(level)
-    if bundle is some(more) {
-      sweep.add(sweep.name_of(a), sweep.name_of(b), more)
-    } else {
-      sweep.merge(sweep.name_of(a), sweep.name_of(b))
+
+    // The fall may have merged clusters, so their names are looked up again.
+    match action {
+      :merge => sweep.merge(sweep.name_of(a), sweep.name_of(b))
+      :add_to_bundle(more) => sweep.add_to_bundle(sweep.name_of(a), sweep.name_of(b), more)
     }
   }
 
@@ -53,9 +60,12 @@ pub fn edge_strengths(graph: Graph, order: [Size], forest_numbers: [Size]) -> Li
 // all, and `known` is how strongly the forests alone join its ends.
 type Bundle { weight: F64, edge: u32, known: F64 }
 
-// At this level of strength, a bundle of one edge starts to count between a and b. With no bundle,
-// the forests join them there.
-type Step { level: F64, a: u32, b: u32, bundle: Bundle? }
+// What the sweep does to the clusters of the nodes a and b, once it has fallen to this level.
+type Step { level: F64, a: u32, b: u32, action: Action }
+
+type Action =
+  | merge                  // The forests alone join them this strongly.
+  | add_to_bundle(Bundle)  // One more edge between them starts to count.
 
 fn plan_steps(graph: Graph, order: [Size], strengths: [F64]) -> List<Step> {
   proved require lists_every_edge(order, graph), strengths.size == graph.edges.size
@@ -65,7 +75,7 @@ fn plan_steps(graph: Graph, order: [Size], strengths: [F64]) -> List<Step> {
   claim every step in result {
     step.a < graph.node_count
       and step.b < graph.node_count
-      and if step.bundle is some(bundle) { bundle.edge < graph.edges.size }
+      and if step.action is :add_to_bundle(bundle) { bundle.edge < graph.edges.size }
   }
 
   clusters = Clusters.with_ties_in_any_order(graph, strengths)
@@ -75,18 +85,14 @@ fn plan_steps(graph: Graph, order: [Size], strengths: [F64]) -> List<Step> {
     if edge.a == edge.b { continue }
     (a, b) = (u32(edge.a), u32(edge.b))
     (_, known) = clusters.junction(a, b)
-    if strengths[index] == known { steps.push(Step { level: known, a, b, bundle: none }) }
+    if strengths[index] == known { steps.push(Step { level: known, a, b, action: :merge }) }
 
     // An edge can only rise to the strength of one that's peeled after it, at either of its ends.
     // So light edges between heavy clusters keep their low strength, which protects that cut.
     level = max(strongest_later[a], strongest_later[b])
     if level > least_gain * known {
-      steps.push(Step {
-        level,
-        a,
-        b,
-        bundle: Bundle { weight: edge.weight, edge: u32(index), known },
-      })
+      bundle = Bundle { weight: edge.weight, edge: u32(index), known }
+      steps.push(Step { level, a, b, action: :add_to_bundle(bundle) })
     }
 
     strongest_later[a] = max(strongest_later[a], strengths[index])
@@ -160,7 +166,7 @@ fn Sweep.fall_to(edit self, level: F64) {
   @level = level
 }
 
-fn Sweep.add(edit self, a: u32, b: u32, more: Bundle) {
+fn Sweep.add_to_bundle(edit self, a: u32, b: u32, more: Bundle) {
   proved require a < @names.size, b < @names.size, more.edge < @strengths.size
 
   claim never panics
@@ -195,6 +201,8 @@ fn Sweep.merge(edit self, a: u32, b: u32) {
   (lost, kept) = if @neighbors[a].size < @neighbors[b].size { (a, b) } else { (b, a) }
   @names[@trees.find(a)] = kept
   for other in replace(edit @neighbors[lost], []) {
-    if @bundles.swap_remove(pair_of(lost, other)) is some(bundle) { @add(kept, other, bundle) }
+    if @bundles.swap_remove(pair_of(lost, other)) is some(bundle) {
+      @add_to_bundle(kept, other, bundle)
+    }
   }
 }
