@@ -16,6 +16,7 @@ import ./src/forests {
   flagged_edges_span, heaviest_first, lists_every_edge, lone_nodes_are_components,
 }
 import ./src/graphs
+import ./src/groups { Groups }
 import ./src/halving
 import ./src/lines { Lines, Lineup, cannot_change, in_graph_order, lists_each_once }
 import ./src/lottery
@@ -199,7 +200,7 @@ pub fn PinnedGraph.thin(self, budget: Int, edit rng: Rng) -> Thinned fails Budge
 
   odds = Odds(self, budget)
   var drawn = copy odds.tickets
-  lottery.draw(edit drawn, certain, odds.groups, edit rng)
+  lottery.draw(edit drawn, certain, odds.groups.numbers, edit rng)
   spec drawn_odds = odds
   thinned = keep(@graph, odds, winners(drawn, certain), edit rng)
   proof draw_was_fair(drawn_odds, old rng, thinned)
@@ -342,14 +343,13 @@ fn keep(graph: Graph, take odds: Odds, take sources: List<Size>, edit rng: Rng) 
 }
 
 // All that's decided before the first random number is taken. The lists have an item for each edge.
-type Odds { is_required: List<Bool>, tickets: List<Int>, groups: List<Size>, clusters: Clusters }
+type Odds { is_required: List<Bool>, tickets: List<Int>, groups: Groups, clusters: Clusters }
 
 spec fn Odds.are_for(self, graph: Graph) -> Bool {
   @is_required.size == graph.edges.size
     and @tickets.size == graph.edges.size
-    and @groups.size == graph.edges.size
+    and @groups.are_for(graph)
     and @clusters.node_count() == graph.node_count
-    and (every group in @groups { group < 2 * graph.node_count })
     and (every index, count in @tickets {
       1 <= count <= certain and (count == certain or not @is_required[index])
     })
@@ -490,8 +490,12 @@ spec fn has_chances_of(odds: Odds, thinned: Thinned) -> Bool {
 spec fn is_a_fair_draw(odds: Odds, rng: Rng, thinned: Thinned) -> Bool {
   lottery.can_be_drawn(odds.tickets, 1 << 32) and every index, chance in thinned.chances {
     thinned.sources.has(index)
-        == (lottery.outcome(odds.tickets, 1 << 32, odds.groups, 0, rng).get(index) == 1 << 32)
-      and is_fraction(chance, lottery.average_prize(odds.tickets, 1 << 32, odds.groups, 0, index))
+        == (lottery.outcome(odds.tickets, 1 << 32, odds.groups.numbers, 0, rng).get(index)
+          == 1 << 32)
+      and is_fraction(
+        chance,
+        lottery.average_prize(odds.tickets, 1 << 32, odds.groups.numbers, 0, index),
+      )
   }
 }
 
@@ -568,18 +572,19 @@ proof fn pins_were_kept(pinned: PinnedGraph, thinned: Thinned) {
 
 proof fn draw_was_fair(odds: Odds, rng: Rng, thinned: Thinned) {
   require lottery.can_be_drawn(odds.tickets, certain)
-  require odds.groups.size == odds.tickets.size, thinned.chances.size == odds.tickets.size
+  require odds.groups.numbers.size == odds.tickets.size, thinned.chances.size == odds.tickets.size
   require every index, count in odds.tickets {
     is_fraction(thinned.chances[index], count)
       and thinned.sources.has(index)
-        == (lottery.outcome(odds.tickets, certain, odds.groups, 0, rng).get(index) == certain)
+        == (lottery.outcome(odds.tickets, certain, odds.groups.numbers, 0, rng).get(index)
+          == certain)
   }
 
   claim is_a_fair_draw(odds, rng, thinned)
 
   prove every index, count in odds.tickets {
-    lottery.average_prize(odds.tickets, certain, odds.groups, 0, index) == count
+    lottery.average_prize(odds.tickets, certain, odds.groups.numbers, 0, index) == count
   } by {
-    lottery.draw_is_fair(odds.tickets, certain, odds.groups, index)
+    lottery.draw_is_fair(odds.tickets, certain, odds.groups.numbers, index)
   }
 }

@@ -43,10 +43,6 @@ type Node { cluster_size: Size = 1, merge: Merge? = none }
 // Time is told by the size of the cluster that a merge makes, since clusters only grow.
 type Merge { parent: Size, time: Size, strength: F64 }
 
-// The share is from 0 to 1, and the edge is at most twice that of any cut that it crosses. Edges in
-// the same group run between the same two clusters, or are loops at the same node.
-pub data Rating { share: F64, group: Size }
-
 // Only neighbors are merged, so every cluster is connected. That's why edges that are the only way
 // between two clusters are a group of their own, which the draws keep in the right number. If the
 // ends of a row were merged first, the edges from its middle to both of them would be one group.
@@ -262,8 +258,8 @@ pub fn Clusters.junction(self, a: Size, b: Size) -> (Size, F64) {
   }
 }
 
-// Whether `top` is the node itself, or on its way to the root. If `top` is a group, those nodes are
-// the smaller of its two clusters.
+// Whether `top` is the node itself, or on its way to the root. Those nodes were the smaller of
+// the two clusters in the merge of `top`.
 pub fn Clusters.is_under(self, node: Size, top: Size) -> Bool {
   proved require node < @node_count()
 
@@ -311,32 +307,4 @@ pub fn Clusters.smaller_sides(self) -> List<List<Int>> {
 
   sides.retain(side => not side.is_empty())
   sides
-}
-
-// Rates each edge of the graph that these clusters were made from.
-pub fn Clusters.rate(self, graph: Graph) -> List<Rating> {
-  proved require @cover(graph)
-
-  claim never panics
-  claim terminates
-  claim result.size == graph.edges.size
-    and every rating in result { rating.group < 2 * graph.node_count }
-
-  var node_weights = List.filled(graph.node_count, 0.0)
-  for edge in graph.edges {
-    node_weights[edge.a] += edge.weight
-    if edge.b != edge.a { node_weights[edge.b] += edge.weight }
-  }
-
-  graph.edges.map(edge => {
-    // A loop crosses no cut, but with a share of 0 it would almost never be seen again. So it's
-    // rated by its share of the weight at its node.
-    (group, whole) = if edge.a == edge.b {
-      (Size(graph.node_count + edge.a), node_weights[edge.a])
-    } else {
-      @junction(edge.a, edge.b)
-    }
-
-    Rating { share: if edge.weight == 0.0 { 0.0 } else { edge.weight / whole }, group }
-  })
 }

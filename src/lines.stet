@@ -14,31 +14,32 @@ import random
 import ./chances { certain, chance_of }
 import ./clusters { Clusters }
 import ./graphs { Edge, Graph, max_size }
+import ./groups { Groups }
 import ./halving { Seat, Seating }
 import ./sort_keys { descending }
 
 // The seats are in the order of the graph's edges. A node's outer line has the node's number.
-pub type Lines { seats: List<Seat>, node_of_line: List<Size> }
+pub type Lines { seats: List<Seat>, node_of_line: List<Size>, group_count: Size }
 
 pub spec fn Lines.are_for(self, graph: Graph) -> Bool {
   @seats.size == graph.edges.size
     and @node_of_line.size <= graph.node_count + graph.edges.size
     and (every node in @node_of_line { node < graph.node_count })
+    and @group_count <= 2 * max_size
+    and (every seat in @seats { seat.group < @group_count })
     and every index, seat in @seats { is_seat_of(graph, index, seat, @node_of_line) }
 }
 
 spec fn is_seat_of(graph: Graph, index: Int, seat: Seat, node_of_line: [Size]) -> Bool {
   index < graph.edges.size
-    and seat.group < 2 * graph.node_count
     and seat.inner_line < node_of_line.size
     and seat.outer_line < node_of_line.size
     and graph.edges[index].ends_at(node_of_line[seat.inner_line])
     and graph.edges[index].ends_at(node_of_line[seat.outer_line])
 }
 
-pub fn Lines.new(graph: Graph, clusters: Clusters, groups: [Size]) -> Lines {
-  proved require clusters.node_count() == graph.node_count, groups.size == graph.edges.size
-  proved require every group in groups { group < 2 * graph.node_count }
+pub fn Lines.new(graph: Graph, clusters: Clusters, groups: Groups) -> Lines {
+  proved require clusters.node_count() == graph.node_count, groups.are_for(graph)
 
   claim never panics
   claim terminates
@@ -51,19 +52,15 @@ pub fn Lines.new(graph: Graph, clusters: Clusters, groups: [Size]) -> Lines {
       line < node_of_line.size and node_of_line[line] == key.1
     }
 
-    group = groups[index]
-    (inner, outer) = if clusters.is_under(edge.a, group) {
-      (edge.a, edge.b)
-    } else {
-      (edge.b, edge.a)
-    }
-
+    is_a_inner = groups.of_edge(index) is :merge_of(child) and clusters.is_under(edge.a, child)
+    (inner, outer) = if is_a_inner { (edge.a, edge.b) } else { (edge.b, edge.a) }
+    group = groups.numbers[index]
     inner_line = inner_lines.get_or_insert((group, inner), u32(node_of_line.size))
     if inner_line == node_of_line.size { node_of_line.push(inner) }
     seats.push(Seat { inner_line, group: u32(group), outer_line: u32(outer) })
   }
 
-  Lines { seats, node_of_line }
+  Lines { seats, node_of_line, group_count: groups.count() }
 }
 
 // The edges in the order that they stand in their lines, with their tickets and seats in that order
@@ -94,7 +91,7 @@ pub fn Lines.line_up(self, graph: Graph, tickets: [Int]) -> Lineup {
   proof permutation_distinct(order, indexes, index => index)
   proof order_keeps_the_sum(order, tickets)
 
-  line_count = max(@node_of_line.size, 2 * graph.node_count)
+  line_count = max(@node_of_line.size, @group_count)
   seating = Seating { seats: order.map(index => @seats[index]), line_count }
   Lineup { tickets: order.map(index => tickets[index]), order, seating }
 }

@@ -3,11 +3,13 @@
 import ./clusters { Clusters }
 import ./forests { lists_every_edge, peel }
 import ./graphs { Graph }
+import ./groups { Groups }
 import ./lines { Lines }
+import ./ratings { Ratings, rate_edges }
 import ./strengths { edge_strengths }
 
 // The lists have an item for each edge.
-pub data Survey { strengths: List<F64>, clusters: Clusters, shares: List<F64>, groups: List<Size> }
+pub data Survey { strengths: List<F64>, clusters: Clusters, shares: List<F64>, groups: Groups }
 
 // `order` is the one that `heaviest_first` gives.
 pub fn Survey.new(graph: Graph, order: [Size]) -> Survey {
@@ -15,20 +17,17 @@ pub fn Survey.new(graph: Graph, order: [Size]) -> Survey {
 
   claim never panics
   claim terminates
-  claim result.shares.size == graph.edges.size and result.groups.size == graph.edges.size
+  claim result.shares.size == graph.edges.size and result.groups.are_for(graph)
   claim result.clusters.node_count() == graph.node_count
-  claim every group in result.groups { group < 2 * graph.node_count }
 
   strengths = edge_strengths(graph, order, peel(graph, order))
   clusters = Clusters(graph, strengths)
-  ratings = clusters.rate(graph)
-  shares = ratings.map(rating => rating.share)
-  Survey { strengths, clusters, shares, groups: ratings.map(rating => rating.group) }
+  Ratings { shares, groups } = rate_edges(graph, clusters)
+  Survey { strengths, clusters, shares, groups }
 }
 
 pub fn Survey.lines(self, graph: Graph) -> Lines {
-  proved require @clusters.node_count() == graph.node_count, @groups.size == graph.edges.size
-  proved require every group in @groups { group < 2 * graph.node_count }
+  proved require @clusters.node_count() == graph.node_count, @groups.are_for(graph)
 
   Lines(graph, @clusters, @groups)
 }
