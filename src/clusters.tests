@@ -1,11 +1,12 @@
 import random
 import ./graphs { Edge }
 import ./samples { Sample, graph_of }
-import ./survey { Survey, survey_of }
+import ./survey { survey_of }
 
 test "two nodes are joined as strongly as the best path between them" (sample: Sample) {
   graph = graph_of(sample)
-  Survey { strengths, clusters, .. } = survey_of(graph)
+  strengths = survey_of(graph).strengths
+  clusters = Clusters(graph, strengths, each(TieOrder.all))
   for edge in graph.edges.filter(edge => edge.a != edge.b) {
     var best = List.filled(graph.node_count, -1.0)
     best[edge.a] = F64.infinity()

@@ -75,7 +75,7 @@ test "the edges of a cut are one group, if they all run between the same two clu
 ) {
   graph = graph_of(sample)
   strengths = graph.edges.map(edge => edge.weight)
-  groups = rate_edges(graph, Clusters(graph, strengths)).groups
+  groups = rate_edges(graph, Clusters(graph, strengths, :largest_first)).groups
   indexes = List<Size>.filled_by(graph.edges.size, index => index)
   for side in all_sides() {
     cut = indexes.filter(index => side.has(graph.edges[index].a) != side.has(graph.edges[index].b))

@@ -78,7 +78,7 @@ fn plan_steps(graph: Graph, order: [Size], strengths: [F64]) -> List<Step> {
       and if step.action is :add_to_bundle(bundle) { bundle.edge < graph.edges.size }
   }
 
-  clusters = Clusters.with_ties_in_any_order(graph, strengths)
+  clusters = Clusters(graph, strengths, :as_listed)
   var steps = List<Step>(), strongest_later = List.filled(graph.node_count, 0.0)
   for index in reverse order {
     edge = graph.edges[index]

@@ -21,7 +21,7 @@ pub fn Survey.new(graph: Graph, order: [Size]) -> Survey {
   claim result.clusters.node_count() == graph.node_count
 
   strengths = edge_strengths(graph, order, peel(graph, order))
-  clusters = Clusters(graph, strengths)
+  clusters = Clusters(graph, strengths, :largest_first)
   Ratings { shares, groups } = rate_edges(graph, clusters)
   Survey { strengths, clusters, shares, groups }
 }
