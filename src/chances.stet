@@ -6,7 +6,8 @@
 import math { ExactSum }
 import ./graphs { max_size }
 
-// The tickets of an edge that's sure to be kept.
+// The tickets of an edge that's sure to be kept. The public claims write these numbers out, and
+// definitions.stet says why.
 pub const certain = 1 << ticket_bits
 pub const ticket_bits = 32
 
