@@ -10,22 +10,14 @@ pub module
 
 must not panic
 
-part src/definitions, src/draw_lemmas
+part src/definitions, src/odds, src/draws, src/draw_lemmas
 
 import random { Rng }
-import ./src/chances { allot, certain, chance_of, ticket_bits }
-import ./src/clusters { Clusters }
 import ./src/cuts
-import ./src/forests {
-  flagged_edges_span, heaviest_first, lists_every_edge, lone_nodes_are_components,
-}
+import ./src/forests { lone_nodes_are_components }
 import ./src/graphs
-import ./src/groups { Groups }
-import ./src/halving
-import ./src/lines { Lines, Lineup, cannot_change, in_graph_order }
-import ./src/lottery
-import ./src/pins as pinning { Backbone, checked_pins }
-import ./src/survey { Survey }
+import ./src/lines { cannot_change }
+import ./src/pins as pinning { checked_pins }
 
 pub type Edge = graphs.Edge
 pub type Graph = graphs.Graph
@@ -202,14 +194,7 @@ pub fn PinnedGraph.thin(self, budget: Int, edit rng: Rng) -> Thinned fails Budge
   claim if succeeds { reports_real_errors(@graph, result) }
   claim if fails { identical(rng, old rng) }
 
-  odds = Odds(self, budget)
-  var drawn = copy odds.tickets
-  lottery.draw(edit drawn, certain, odds.groups.numbers, edit rng)
-  spec drawn_odds = odds
-  thinned = keep(@graph, odds, winners(drawn, certain), edit rng)
-  proof draw_was_fair(drawn_odds, old rng, thinned)
-  proof pins_were_kept(self, thinned)
-  thinned
+  draw_ordinarily(self, Odds(self, budget), edit rng)
 }
 
 pub fn PinnedGraph.thin_steadily(self, budget: Int, edit rng: Rng) -> Thinned fails BudgetTooSmall {
@@ -232,25 +217,7 @@ pub fn PinnedGraph.thin_steadily(self, budget: Int, edit rng: Rng) -> Thinned fa
   claim if succeeds { reports_real_errors(@graph, result) }
   claim if fails { identical(rng, old rng) }
 
-  odds = Odds(self, budget)
-  lineup = odds.line_up(@graph)
-  var drawn = copy lineup.tickets
-  halving.draw(edit drawn, ticket_bits, lineup.seating, edit rng)
-  prove every place, count in lineup.tickets {
-    halving.average_prize(lineup.tickets, 32, lineup.seating, place) == count
-  } by {
-    halving.draw_is_fair(lineup.tickets, 32, lineup.seating, place)
-  }
-
-  sources = winners(in_graph_order(drawn, lineup.order), 1)
-  prove every place, index in lineup.order {
-    sources.has(index) == (drawn[place] == 1)
-      and (odds.tickets[index] != certain or drawn[place] == 1)
-  }
-
-  thinned = keep(@graph, odds, sources, edit rng)
-  proof pins_were_kept(self, thinned)
-  thinned
+  draw_steadily(self, Odds(self, budget), edit rng)
 }
 
 pub fn PinnedGraph.promised_errors(self, budget: Int) -> List<F64> fails BudgetTooSmall {
@@ -320,120 +287,10 @@ pub fn PinnedGraph.budget_for(self, tolerance: F64) -> Size fails InvalidToleran
   enough
 }
 
-// Makes the smaller graph from the edges that won a draw, and tries cuts on it.
-fn keep(graph: Graph, take odds: Odds, take sources: List<Size>, edit rng: Rng) -> Thinned {
-  proved require odds.are_for(graph), sources.size <= graph.edges.size
-  proved require every index in sources { index < graph.edges.size }
-  proved require every at in 1..sources.size { sources[at - 1] < sources[at] }
-  proved require every index, count in odds.tickets {
-    if count == certain { sources.has(index) }
-  }
-
-  claim never panics
-  claim terminates
-  claim result.sources == old sources and has_chances_of(old odds, result)
-  claim gives_every_edge_a_chance(graph, result) and has_only_scaled_originals(graph, result)
-  claim has_same_components(graph, result) and keeps_bridges(graph, result)
-  claim reports_real_errors(graph, result)
-
-  // Taking the odds apart lets their lists be freed before the cuts, which need the most memory.
-  Odds { tickets, clusters, .. } = take odds
-  chances = tickets.map(count => chance_of(count))
-  edges = sources.map(index => scaled_up(graph.edges[index], chances[index]))
-  trial_cuts = cuts.try_cuts(graph, edges, clusters.smaller_sides(), edit rng)
-  thinned = Thinned { edges, sources, chances, trial_cuts }
-  proof spanning_is_enough(graph, (old odds).is_required, thinned)
-  thinned
-}
-
-// All that's decided before the first random number is taken. The lists have an item for each edge.
-type Odds { is_required: List<Bool>, tickets: List<Int>, groups: Groups, clusters: Clusters }
-
-spec fn Odds.are_for(self, graph: Graph) -> Bool {
-  @is_required.size == graph.edges.size
-    and @tickets.size == graph.edges.size
-    and @groups.are_for(graph)
-    and @clusters.node_count() == graph.node_count
-    and (every index, count in @tickets {
-      1 <= count <= certain and (count == certain or not @is_required[index])
-    })
-    and flagged_edges_span(graph, @is_required)
-}
-
-fn Odds.new(pinned: PinnedGraph, budget: Int) -> Odds fails BudgetTooSmall {
-  claim never panics
-  claim terminates
-  claim succeeds == (budget >= pinned.least_budget())
-  claim if fails BudgetTooSmall { needed } { needed == pinned.least_budget() }
-  claim if budget >= min(pinned.graph.node_count + pinned.pins.size, pinned.graph.edges.size) {
-    succeeds
-  }
-
-  claim if succeeds {
-    result.are_for(pinned.graph)
-      and result.tickets.sum() == min(budget, pinned.graph.edges.size) * certain
-  }
-
-  claim if succeeds {
-    every index in pinned.pins { result.tickets[index] == certain }
-  }
-
-  PinnedGraph { graph, pins } = pinned
-  order = heaviest_first(graph)
-  backbone = Backbone(graph, order, pins)
-  needed = backbone.least_budget()
-  if budget < needed { fail BudgetTooSmall { needed } }
-
-  Survey { shares, groups, clusters, .. } = Survey(graph, order)
-  places = min(budget, graph.edges.size)
-  is_required = backbone.required_at(places)
-  tickets = allot(shares, is_required, places)
-  Odds { is_required, tickets, groups, clusters }
-}
-
-fn Odds.line_up(self, graph: Graph) -> Lineup {
-  proved require @are_for(graph)
-
-  Lines(graph, @clusters, @groups).line_up(graph, @tickets)
-}
-
 // Returns the total weight of the edges that have just one end in `side`. To try a cut of your own,
 // call this on the original's edges and on the thinned ones.
 pub fn cut_weight(edges: [Edge], side: [Int]) -> F64 {
   claim identical(result, cuts.crossing_weights(edges, side).sum())
 
-  nodes = Set.of(side)
-  var total = 0.0
-  for at, edge in edges {
-    invariant identical(total, cuts.crossing_weights(edges[..at], side).sum())
-      and not identical(total, -0.0)
-
-    prove identical(
-      cuts.crossing_weights(edges[..at + 1], side),
-      cuts.crossing_weights(edges[..at], side)
-        + if edge.crosses(side) { [edge.weight] } else { [] },
-    )
-    total += if nodes.has(edge.a) != nodes.has(edge.b) { edge.weight } else { 0.0 }
-  }
-
-  total
+  cuts.weigh_cut(edges, side)
 }
-
-// Returns the indexes of the edges that a draw has left with the prize.
-fn winners(take drawn: List<Int>, prize: Int) -> List<Size> {
-  proved require prize > 0, every count in drawn { count == 0 or count == prize }
-
-  claim result.size * prize == (old drawn).sum()
-  claim every index in result { index < (old drawn).size }
-  claim every at in 1..result.size { result[at - 1] < result[at] }
-  claim every index, count in old drawn { result.has(index) == (count == prize) }
-
-  var indexes = List<Size>()
-  for index, count in drawn {
-    if count == prize { indexes.push(index) }
-  }
-
-  indexes
-}
-
-fn scaled_up(edge: Edge, chance: F64) -> Edge { Edge { ..edge, weight: edge.weight / chance } }

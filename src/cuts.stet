@@ -62,6 +62,26 @@ pub spec fn has_nodes_and_halves(cuts: [TrialCut], node_count: Int) -> Bool {
   }
 }
 
+// Weighs one cut by going through all of the edges. `side` may have any numbers, in any order.
+pub fn weigh_cut(edges: [Edge], side: [Int]) -> F64 {
+  claim identical(result, crossing_weights(edges, side).sum())
+
+  nodes = Set.of(side)
+  var total = 0.0
+  for at, edge in edges {
+    invariant identical(total, crossing_weights(edges[..at], side).sum())
+      and not identical(total, -0.0)
+
+    prove identical(
+      crossing_weights(edges[..at + 1], side),
+      crossing_weights(edges[..at], side) + if edge.crosses(side) { [edge.weight] } else { [] },
+    )
+    total += if nodes.has(edge.a) != nodes.has(edge.b) { edge.weight } else { 0.0 }
+  }
+
+  total
+}
+
 // Measures the cut around each node, then around each of `clusters`, and then some random halves.
 pub fn try_cuts(
   graph: Graph,
