@@ -10,7 +10,7 @@ pub module
 
 must not panic
 
-part src/definitions, src/odds, src/draws, src/draw_lemmas
+part src/definitions, src/odds, src/forecast, src/draws, src/draw_lemmas
 
 import random { Rng }
 import ./src/cuts
@@ -242,8 +242,7 @@ pub fn PinnedGraph.promised_errors(self, budget: Int) -> List<F64> fails BudgetT
     }
   }
 
-  odds = Odds(self, budget)
-  Lines(@graph, odds.clusters, odds.groups).promises(@graph, odds.tickets)
+  Forecast(self, budget).promises_at(budget)
 }
 
 pub fn PinnedGraph.budget_for(self, tolerance: F64) -> Size fails InvalidTolerance {
@@ -263,28 +262,9 @@ pub fn PinnedGraph.budget_for(self, tolerance: F64) -> Size fails InvalidToleran
 
   if not tolerance >= 0.0 { fail InvalidTolerance {} }
 
-  order = heaviest_first(@graph)
-  backbone = Backbone(@graph, order, @pins)
-  survey = Survey(@graph, order)
-  lines = survey.lines(@graph)
-
-  // The promises needn't fall with each edge that's added. This only relies on its two ends.
-  var too_few = backbone.least_budget() - 1, enough = @graph.edges.size
-  while too_few + 1 < enough {
-    invariant @least_budget() - 1 <= too_few < enough <= @graph.edges.size
-    invariant enough == @graph.edges.size
-      or not lines.promises(@graph, allot(survey.shares, backbone.required_at(enough), enough))
-        .any(promise => promise > tolerance)
-    invariant too_few < @least_budget()
-      or lines.promises(@graph, allot(survey.shares, backbone.required_at(too_few), too_few))
-        .any(promise => promise > tolerance)
-
-    budget = (too_few + enough) / 2
-    promises = lines.promises(@graph, allot(survey.shares, backbone.required_at(budget), budget))
-    if promises.any(promise => promise > tolerance) { too_few = budget } else { enough = budget }
-  }
-
-  enough
+  // A budget that holds every edge is never refused.
+  forecast = Forecast(self, @graph.edges.size) catch _ { never }
+  forecast.budget_for(tolerance)
 }
 
 // Returns the total weight of the edges that have just one end in `side`. To try a cut of your own,

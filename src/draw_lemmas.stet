@@ -3,17 +3,17 @@
 part of thinning
 
 // The components and the bridges depend only on being sure to keep some edges that span the graph.
-proof fn spanning_is_enough(graph: Graph, is_required: [Bool], thinned: Thinned) {
-  require is_required.size == graph.edges.size, has_only_scaled_originals(graph, thinned)
-  require flagged_edges_span(graph, is_required)
-  require every index, flag in is_required {
+proof fn spanning_is_enough(graph: Graph, is_certain: [Bool], thinned: Thinned) {
+  require is_certain.size == graph.edges.size, has_only_scaled_originals(graph, thinned)
+  require flagged_edges_span(graph, is_certain)
+  require every index, flag in is_certain {
     if flag { thinned.chances[index] == 1.0 and thinned.sources.has(index) }
   }
 
   claim has_same_components(graph, thinned)
   claim keeps_bridges(graph, thinned)
 
-  prove every index, flag in is_required {
+  prove every index, flag in is_certain {
     if flag {
       any kept in thinned.edges { kept == graph.edges[index] }
     }

@@ -72,7 +72,7 @@ fn keep(pinned: PinnedGraph, take odds: Odds, take sources: List<Size>, edit rng
   edges = sources.map(index => scaled_up(pinned.graph.edges[index], chances[index]))
   trial_cuts = cuts.try_cuts(pinned.graph, edges, clusters.smaller_sides(), edit rng)
   thinned = Thinned { edges, sources, chances, trial_cuts }
-  proof spanning_is_enough(pinned.graph, (old odds).is_required, thinned)
+  proof spanning_is_enough(pinned.graph, (old odds).certain_flags(), thinned)
   proof pins_were_kept(pinned, thinned)
   thinned
 }

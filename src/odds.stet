@@ -10,19 +10,39 @@ import ./lines { Lines, Lineup }
 import ./pins { Backbone }
 import ./survey { Survey }
 
-// All that a draw needs at one budget. The lists have an item for each edge.
-type Odds { is_required: List<Bool>, tickets: List<Int>, groups: Groups, clusters: Clusters }
+// All that's the same at every budget.
+type Plan { backbone: Backbone, survey: Survey }
+  claim @backbone.is_essential.size == @survey.shares.size <= graphs.max_size
+
+// The budget is only checked, so that a refusal comes before the survey, which is the slow part.
+fn Plan.new(pinned: PinnedGraph, budget: Int) -> Plan {
+  order = heaviest_first(pinned.graph)
+  backbone = Backbone(pinned.graph, order, pinned.pins)
+  needed = backbone.least_budget()
+  if budget < needed { fail BudgetTooSmall { needed } }
+
+  Plan { backbone, survey: Survey(pinned.graph, order) }
+}
+
+fn Plan.tickets_at(self, budget: Int) -> List<Int> {
+  proved require budget >= @backbone.least_budget()
+
+  places = min(budget, @survey.shares.size)
+  allot(@survey.shares, @backbone.required_at(places), places)
+}
+
+// All that a draw needs at one budget. There are tickets for each edge.
+type Odds { tickets: List<Int>, groups: Groups, clusters: Clusters }
 
 spec fn Odds.are_for(self, graph: Graph) -> Bool {
-  @is_required.size == graph.edges.size
-    and @tickets.size == graph.edges.size
+  @tickets.size == graph.edges.size
     and @groups.are_for(graph)
     and @clusters.node_count() == graph.node_count
-    and (every index, count in @tickets {
-      1 <= count <= certain and (count == certain or not @is_required[index])
-    })
-    and flagged_edges_span(graph, @is_required)
+    and (every count in @tickets { 1 <= count <= certain })
+    and flagged_edges_span(graph, @certain_flags())
 }
+
+spec fn Odds.certain_flags(self) -> [Bool] { @tickets.map(count => count == certain) }
 
 spec fn Odds.keep_pins_of(self, pinned: PinnedGraph) -> Bool {
   every index in pinned.pins { @tickets.get(index) == certain }
@@ -44,17 +64,10 @@ fn Odds.new(pinned: PinnedGraph, budget: Int) -> Odds fails BudgetTooSmall {
 
   claim if succeeds { result.keep_pins_of(pinned) }
 
-  PinnedGraph { graph, pins } = pinned
-  order = heaviest_first(graph)
-  backbone = Backbone(graph, order, pins)
-  needed = backbone.least_budget()
-  if budget < needed { fail BudgetTooSmall { needed } }
-
-  Survey { shares, groups, clusters, .. } = Survey(graph, order)
-  places = min(budget, graph.edges.size)
-  is_required = backbone.required_at(places)
-  tickets = allot(shares, is_required, places)
-  Odds { is_required, tickets, groups, clusters }
+  plan = Plan(pinned, budget)
+  tickets = plan.tickets_at(budget)
+  Survey { groups, clusters, .. } = take plan.survey
+  Odds { tickets, groups, clusters }
 }
 
 fn Odds.line_up(self, graph: Graph) -> Lineup {
