@@ -16,6 +16,9 @@ fn Forecast.new(pinned: PinnedGraph, budget: Int) -> Forecast {
 fn Forecast.promises_at(self, budget: Int) -> List<F64> {
   proved require budget >= @least_budget()
 
+  claim never panics
+  claim terminates
+
   @lines.promises(@graph, @plan.tickets_at(budget))
 }
 
@@ -33,6 +36,7 @@ fn Forecast.budget_for(self, tolerance: F64) -> Size {
   claim @least_budget() <= result <= @graph.edges.size
   claim result == @graph.edges.size or @meets(tolerance, result)
   claim result == @least_budget() or not @meets(tolerance, result - 1)
+  claim if tolerance == F64.infinity() { result == @least_budget() }
 
   least = @least_budget()
   var too_few = least - 1, enough = @graph.edges.size
