@@ -2,15 +2,16 @@
 
 part of thinning
 
-type Forecast { graph: read Graph, plan: Plan, lines: Lines }
-  claim @plan.survey.shares.size == @graph.edges.size and @lines.are_for(@graph)
+type Forecast { graph: read Graph, backbone: Backbone, shares: List<F64>, lines: Lines }
+  claim @backbone.is_essential.size == @shares.size == @graph.edges.size and @lines.are_for(@graph)
 
-fn Forecast.least_budget(self) -> Size { @plan.backbone.least_budget() }
+fn Forecast.least_budget(self) -> Size { @backbone.least_budget() }
 
 // As with a plan, the budget is only checked.
 fn Forecast.new(pinned: PinnedGraph, budget: Int) -> Forecast {
-  plan = Plan(pinned, budget)
-  Forecast { graph: pinned.graph, lines: plan.survey.lines(pinned.graph), plan }
+  Plan { backbone, survey } = Plan(pinned, budget)
+  Survey { shares, groups, clusters, .. } = take survey
+  Forecast { graph: pinned.graph, backbone, shares, lines: Lines(pinned.graph, clusters, groups) }
 }
 
 fn Forecast.promises_at(self, budget: Int) -> List<F64> {
@@ -19,7 +20,7 @@ fn Forecast.promises_at(self, budget: Int) -> List<F64> {
   claim never panics
   claim terminates
 
-  @lines.promises(@graph, @plan.tickets_at(budget))
+  @lines.promises(@graph, tickets_at(budget, @backbone, @shares))
 }
 
 fn Forecast.meets(self, tolerance: F64, budget: Int) -> Bool {

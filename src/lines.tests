@@ -8,7 +8,8 @@ import ./survey { survey_of }
 
 test "an edge stands in a line at each end, and a node has few lines" (sample: Sample, seed: u64) {
   for graph in [graph_of(sample), lumpy_graph(seed)] {
-    lines = survey_of(graph).lines(graph)
+    survey = survey_of(graph)
+    lines = Lines(graph, survey.clusters, survey.groups)
     var inner_lines = List.filled(graph.node_count, Set<u32>())
     for index, seat in lines.seats {
       edge = graph.edges[index]
@@ -45,7 +46,8 @@ test "a search for the worst coins can't break a node's promise" (seed: u64) {
   is_required = essential_edges(graph, heaviest_first(graph))
   shares = graph.edges.map(_ => 0.1 + rng.float())
   tickets = allot(shares, is_required, least_budget(is_required) + rng.below(40))
-  lines = survey_of(graph).lines(graph)
+  survey = survey_of(graph)
+  lines = Lines(graph, survey.clusters, survey.groups)
   lineup = lines.line_up(graph, tickets)
   node = rng.below(graph.node_count)
   promise = lines.promises(graph, tickets)[node]

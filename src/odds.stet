@@ -10,9 +10,9 @@ import ./lines { Lines, Lineup }
 import ./pins { Backbone }
 import ./survey { Survey }
 
-// All that's the same at every budget.
+// All that's the same at every budget. Its users take it apart, so that the lists which they don't
+// need are freed.
 type Plan { backbone: Backbone, survey: Survey }
-  claim @backbone.is_essential.size == @survey.shares.size <= graphs.max_size
 
 // The budget is only checked, so that a refusal comes before the survey, which is the slow part.
 fn Plan.new(pinned: PinnedGraph, budget: Int) -> Plan {
@@ -24,11 +24,12 @@ fn Plan.new(pinned: PinnedGraph, budget: Int) -> Plan {
   Plan { backbone, survey: Survey(pinned.graph, order) }
 }
 
-fn Plan.tickets_at(self, budget: Int) -> List<Int> {
-  proved require budget >= @backbone.least_budget()
+fn tickets_at(budget: Int, backbone: Backbone, shares: [F64]) -> List<Int> {
+  proved require backbone.is_essential.size == shares.size <= graphs.max_size
+  proved require budget >= backbone.least_budget()
 
-  places = min(budget, @survey.shares.size)
-  allot(@survey.shares, @backbone.required_at(places), places)
+  places = min(budget, shares.size)
+  allot(shares, backbone.required_at(places), places)
 }
 
 // All that a draw needs at one budget. There are tickets for each edge.
@@ -64,10 +65,9 @@ fn Odds.new(pinned: PinnedGraph, budget: Int) -> Odds fails BudgetTooSmall {
 
   claim if succeeds { result.keep_pins_of(pinned) }
 
-  plan = Plan(pinned, budget)
-  tickets = plan.tickets_at(budget)
-  Survey { groups, clusters, .. } = take plan.survey
-  Odds { tickets, groups, clusters }
+  Plan { backbone, survey } = Plan(pinned, budget)
+  Survey { shares, groups, clusters, .. } = take survey
+  Odds { tickets: tickets_at(budget, backbone, shares), groups, clusters }
 }
 
 fn Odds.line_up(self, graph: Graph) -> Lineup {

@@ -4,7 +4,6 @@ import ./clusters { Clusters }
 import ./forests { lists_every_edge, peel }
 import ./graphs { Graph }
 import ./groups { Groups }
-import ./lines { Lines }
 import ./ratings { Ratings, rate_edges }
 import ./strengths { edge_strengths }
 
@@ -24,10 +23,4 @@ pub fn Survey.new(graph: Graph, order: [Size]) -> Survey {
   clusters = Clusters(graph, strengths, :largest_first)
   Ratings { shares, groups } = rate_edges(graph, clusters)
   Survey { strengths, clusters, shares, groups }
-}
-
-pub fn Survey.lines(self, graph: Graph) -> Lines {
-  proved require @clusters.node_count() == graph.node_count, @groups.are_for(graph)
-
-  Lines(graph, @clusters, @groups)
 }
