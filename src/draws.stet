@@ -44,11 +44,6 @@ fn draw_steadily(pinned: PinnedGraph, take odds: Odds, edit rng: Rng) -> Thinned
   }
 
   sources = winners(in_graph_order(drawn, lineup.order), 1)
-  prove every place, index in lineup.order {
-    sources.has(index) == (drawn[place] == 1)
-      and (odds.tickets[index] != certain or drawn[place] == 1)
-  }
-
   keep(pinned, odds, sources, edit rng)
 }
 

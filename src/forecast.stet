@@ -43,7 +43,11 @@ fn Forecast.budget_for(self, tolerance: F64) -> Size {
   var too_few = least - 1, enough = @graph.edges.size
   while too_few + 1 < enough {
     invariant least - 1 <= too_few < enough <= @graph.edges.size
+
+    // The upper end meets the tolerance, unless it's every edge, where each promise is 0.
     invariant enough == @graph.edges.size or @meets(tolerance, enough)
+
+    // The lower end is refused, or misses the tolerance.
     invariant too_few < least or not @meets(tolerance, too_few)
 
     budget = (too_few + enough) / 2

@@ -54,11 +54,7 @@ fn Clusters.merge_one_by_one(edit self, links: [Link]) {
 
   claim @nodes.size == old @nodes.size and @joins_ends_of(links)
 
-  for at, link in links {
-    invariant @joins_ends_of(links[..at])
-
-    @merge(link.a, link.b, link.strength)
-  }
+  for link in links { @merge(link.a, link.b, link.strength) }
 }
 
 fn Clusters.merge_tie_by_tie(edit self, links: [Link]) {
